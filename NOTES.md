@@ -1,0 +1,25 @@
+# Notes
+
+## Open questions
+The spec is silent on these. Each has the answer that the library gives today.
+
+1. **How long is the maximum wait on steel that's hotter than the sheet's hottest row?** That row is
+   taken to mean "this or hotter". The true wait may be shorter, so a plan counts such minutes in
+   `hot_minutes`, and a sheet for a sunny side should have a row as hot as its steel gets.
+2. **What are the waits between two rows?** They aren't interpolated, since the sheet promises
+   nothing there. The minimum wait is the colder row's, and the maximum wait is the warmer row's.
+3. **How slow and how fast is a gap?** It may have been too cold to cure, so it adds nothing toward
+   readiness. It uses up the maximum wait as the sheet's hottest row does.
+4. **May a coat go on steel that's below the minimum curing temperature?** No.
+5. **Does damp weather slow or spoil the coat that's curing?** No. The moisture limits only decide
+   when the next coat may go on.
+
+## Rules that must always hold
+1. I'm never told to paint before the last coat has had its minimum wait.
+2. Time below the minimum curing temperature never counts toward readiness.
+3. I'm never told to paint after the maximum wait has run out. I'm told to sand first.
+4. A gap in the readings is assumed slow for the earliest time and fast for the latest.
+5. No window includes a minute when the steel is too near the dew point, the air is too humid, or
+   nobody knows the weather.
+6. Every minute that's fit for painting is offered to me.
+7. A sheet or a reading that makes no sense is refused, and I'm told which line or reading it was.

@@ -1,0 +1,1 @@
+// Finds the hours when another coat of paint may go on.
