@@ -1,0 +1,81 @@
+// A paint's curing rules: how fast a coat cures and ages, and what weather is fit for the next.
+
+import ./units { Celsius, Humidity, Percent, Temperature }
+
+// The progress that makes up one whole wait. Any whole number of minutes, hours or days up to 36
+// divides it, as do 48, 72, 90 and so on, so those waits are counted with no rounding at all.
+pub const whole_wait = 1024 * 243 * 125 * 49 * 11 * 13 * 17 * 19 * 23 * 29 * 31
+
+// The progress that's made in one minute.
+pub type Rate = Int where 0 <= it <= whole_wait
+
+// In minutes, up to 100 years. Far longer waits would lose more than a minute to rounding.
+pub type Wait = Int where 1 <= it <= 100 * 365 * 24 * 60
+
+// A margin of zero would allow painting on steel that's just getting wet.
+pub type Margin = Temperature where it > 0
+
+// The waits at one steel temperature. Some paints have no maximum wait.
+pub data Row { steel: Temperature, min_wait: Wait, max_wait: Wait? }
+
+pub data Limits { min_curing: Temperature, max_humidity: Humidity, dew_margin: Margin }
+
+// The extremes of the weather over a stretch of time.
+pub data Conditions {
+  coldest_steel: Celsius,
+  warmest_steel: Celsius,
+  highest_humidity: Percent,
+  highest_dew_point: Celsius,
+}
+
+// A compiled data sheet. Its rows go from cold to hot.
+pub type Rules { product: Text, pub readonly limits: Limits, pub readonly rows: List<Row> }
+  where rows.size > 0 and every at in 1..rows.size { may_follow(rows[at - 1], rows[at]) }
+
+// Warmer paint never waits longer. That's what makes it safe to round a temperature to a row.
+pub fn may_follow(colder: Row, warmer: Row) -> Bool {
+  colder.steel < warmer.steel and warmer.min_wait <= colder.min_wait and match colder.max_wait {
+    none => true
+    some(longest) => warmer.max_wait is some(wait) and wait <= longest
+  }
+}
+
+pub fn Rules.new(take product: Text, limits: Limits, take rows: List<Row>) -> Rules {
+  require rows.size > 0 and every at in 1..rows.size { may_follow(rows[at - 1], rows[at]) }
+
+  Rules { product, limits, rows }
+}
+
+// Returns the paint's name, which lasts as long as the rules do.
+export fn Rules.product_name(self) -> Str { @product }
+
+// Returns how much of the minimum wait passes in a minute, at the slowest. In a gap the conditions
+// are none, and it may have been too cold to cure.
+pub fn Rules.curing_rate(self, conditions: Conditions?) -> Rate {
+  steel = conditions?.coldest_steel else return 0
+  if steel < @limits.min_curing { return 0 }
+
+  row = @rows.last_where(row => row.steel <= steel) else return 0
+  whole_wait / row.min_wait
+}
+
+// Returns how much of the maximum wait passes in a minute, at the fastest. In a gap the conditions
+// are none, and it may have been as hot as the sheet goes.
+pub fn Rules.aging_rate(self, conditions: Conditions?) -> Rate {
+  row = match conditions {
+    some(known) => @rows.first_where(row => row.steel >= known.warmest_steel) else @hottest_row()
+    none => @hottest_row()
+  }
+
+  wait = row.max_wait else return 0
+  whole_wait.ceil_div(wait)
+}
+
+pub fn Rules.hottest_row(self) -> Row { @rows[@rows.size - 1] }
+
+// Returns whether a coat may go on in this weather, if the one below is ready.
+pub fn Rules.is_fit_to_paint(self, conditions: Conditions) -> Bool {
+  conditions.coldest_steel >= @limits.min_curing
+    and conditions.highest_humidity <= @limits.max_humidity
+    and conditions.coldest_steel - @limits.dew_margin >= conditions.highest_dew_point
+}

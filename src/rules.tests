@@ -1,0 +1,71 @@
+const limits = Limits { min_curing: 5, max_humidity: 85, dew_margin: 3 }
+
+fn primer() -> Rules {
+  Rules("Primer", limits, [
+    Row { steel: 0, min_wait: 2880, max_wait: none },
+    Row { steel: 15, min_wait: 960, max_wait: 10_080 },
+    Row { steel: 25, min_wait: 480, max_wait: 4320 },
+  ])
+}
+
+fn weather(
+  coldest: Celsius,
+  warmest: Celsius,
+  humidity: Percent = 50,
+  dew: Celsius = -10,
+) -> Conditions {
+  Conditions {
+    coldest_steel: coldest,
+    warmest_steel: warmest,
+    highest_humidity: humidity,
+    highest_dew_point: dew,
+  }
+}
+
+fn wait_at(rate: Rate) -> Int? {
+  if rate == 0 { none } else { whole_wait / rate }
+}
+
+fn min_wait(coldest: Celsius) -> Int? { wait_at(primer().curing_rate(weather(coldest, 99))) }
+fn max_wait(warmest: Celsius) -> Int? { wait_at(primer().aging_rate(weather(-99, warmest))) }
+
+test min_wait {
+  4.9  => none
+  5    => some(2880)
+  14.9 => some(2880)
+  15   => some(960)
+  25   => some(480)
+  60   => some(480)
+}
+
+test max_wait {
+  -30  => none
+  0    => none
+  0.1  => some(10_080)
+  15   => some(10_080)
+  15.1 => some(4320)
+  60   => some(4320)
+}
+
+test "a gap doesn't cure, and ages as the hottest row does" {
+  expect primer().curing_rate(none) == 0
+  expect wait_at(primer().aging_rate(none)) == 4320
+}
+
+test "steel that's colder than every row doesn't cure, but it does age" {
+  rules = Rules("Primer", limits, [Row { steel: 10, min_wait: 60, max_wait: 600 }])
+  expect rules.curing_rate(weather(9.9, 9.9)) == 0
+  expect wait_at(rules.aging_rate(weather(-20, -20))) == 600
+}
+
+test "weather that's just at each limit is fit for painting, and no worse" {
+  expect primer().is_fit_to_paint(weather(5, 30, 85, 2))
+  expect not primer().is_fit_to_paint(weather(4.9, 30, 85, 1))
+  expect not primer().is_fit_to_paint(weather(5, 30, 85.1, 2))
+  expect not primer().is_fit_to_paint(weather(5, 30, 85, 2.1))
+}
+
+test "the usual waits need no rounding" {
+  for count in 1..=36 { expect whole_wait % (count * 24 * 60) == 0 }
+  expect [48, 72, 90].all(count => whole_wait % (count * 24 * 60) == 0)
+}
