@@ -1,1 +1,3 @@
 // Finds the hours when another coat of paint may go on.
+
+import ./src/sheet
