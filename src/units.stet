@@ -14,3 +14,7 @@ pub type Temperature = Celsius where -100 <= it <= 150
 
 // Outdoor air is never at 0%. A dead sensor is, and would make any steel look dry.
 pub type Humidity = Percent where 0 < it <= 100
+
+// Times go about 19,000 years each way, so that no difference between two can overflow.
+pub const end_of_time = 10_000_000_000
+pub type Time = Minute where -end_of_time <= it <= end_of_time

@@ -1,0 +1,89 @@
+// What the caller knows about one section of the tower, and the checks on it.
+
+import ./dew
+import ./units { Celsius, Humidity, Minute, Percent, Temperature, Time }
+
+// A reading, or one point of a forecast.
+pub data Sample {
+  // Whole minutes since the start of 1970 (UTC).
+  at: Minute,
+
+  // In tenths of a degree Celsius, from -100 to 150 degrees.
+  steel: Celsius,
+  air: Celsius,
+
+  // The air's relative humidity, in tenths of a percent, from 0.1% to 100%.
+  humidity: Percent,
+}
+
+// Samples in order of time, with at most one for any minute.
+pub data Series {
+  samples: [Sample],
+
+  // If two neighbors are more minutes apart than this, the time between them is a gap.
+  max_spacing: Int,
+}
+
+// A part of the tower that has its own steel temperature, such as the sunny side.
+pub data Section {
+  // When the last coat went on.
+  coated_at: Minute,
+  readings: Series,
+  forecast: Series,
+}
+
+// The input that's at fault. A reading or a forecast point is given by its index.
+pub type Input = now | coated_at | readings | forecast | reading(Size) | forecast_point(Size)
+
+pub table InputFault | message: Str {
+  bad_time           | "the time is more than 10,000,000,000 minutes from 1970"
+  bad_spacing        | "max_spacing has to be at least 1 minute"
+  bad_temperature    | "a temperature is outside -100 C to 150 C"
+  bad_humidity       | "the humidity is outside 0.1 % to 100 %"
+  out_of_order       | "the time isn't later than that of the sample before it"
+  in_the_future      | "the reading is later than now"
+}
+
+pub data BadInput { input: Input, fault: InputFault }
+
+// Says in English what's wrong. The text lasts for good, and isn't to be freed.
+export fn BadInput.message(self) -> Str { @fault.message }
+
+// Fails at the first input that makes no sense.
+pub fn Section.check(self, now: Minute) fails BadInput {
+  if not is_time(now) { fail BadInput { input: :now, fault: :bad_time } }
+  if not is_time(@coated_at) { fail BadInput { input: :coated_at, fault: :bad_time } }
+
+  if @readings.max_spacing < 1 { fail BadInput { input: :readings, fault: :bad_spacing } }
+  if first_fault(@readings.samples) is some((index, fault)) {
+    fail BadInput { input: :reading(index), fault }
+  }
+
+  if @readings.samples.find_where(reading => reading.at > now) is some(index) {
+    fail BadInput { input: :reading(index), fault: :in_the_future }
+  }
+
+  if @forecast.max_spacing < 1 { fail BadInput { input: :forecast, fault: :bad_spacing } }
+  if first_fault(@forecast.samples) is some((index, fault)) {
+    fail BadInput { input: :forecast_point(index), fault }
+  }
+}
+
+fn first_fault(samples: [Sample]) -> (Size, InputFault)? {
+  for index, sample in samples {
+    if sample.fault() is some(fault) { return (index, fault) }
+    if index > 0 and sample.at <= samples[index - 1].at { return (index, :out_of_order) }
+  }
+
+  none
+}
+
+fn Sample.fault(self) -> InputFault? {
+  if not is_time(@at) { return :bad_time }
+  if Temperature.of(@steel) is none or Temperature.of(@air) is none { return :bad_temperature }
+  if Humidity.of(@humidity) is none { :bad_humidity } else { none }
+}
+
+fn is_time(minute: Minute) -> Bool { Time.of(minute) is not none }
+
+pub fn Sample.dew_point(self) -> Celsius { dew.dew_point(@air, @humidity) }
