@@ -1,0 +1,50 @@
+import ./section { Series }
+
+fn mild(times: [Int]) -> List<Sample> {
+  times.map(at => Sample { at, steel: 20, air: 20, humidity: 50 })
+}
+
+// Readings may be 10 minutes apart, and forecast points 60.
+fn known_spans(readings: [Int], now: Time, forecast: [Int]) -> Text {
+  past = mild(readings)
+  future = mild(forecast)
+  section = Section {
+    coated_at: 0,
+    readings: Series { samples: past, max_spacing: 10 },
+    forecast: Series { samples: future, max_spacing: 60 },
+  }
+
+  all = stretches(section, now)
+  expect all[0].start == -end_of_time and all[all.size - 1].end == end_of_time
+  for index in 1..all.size { expect all[index - 1].end == all[index].start }
+  all.filter(each => each.conditions is not none).map(each => "{each.start}-{each.end}").join(" ")
+}
+
+test "samples that are too far apart leave a gap" {
+  expect known_spans([], 0, []) == ""
+  expect known_spans([0, 10, 21, 31], 40, []) == "0-10 21-31"
+  expect known_spans([], 0, [10, 70, 131, 140]) == "10-70 131-140"
+}
+
+test "a recent reading joins a forecast that begins soon" {
+  expect known_spans([0], 10, [70]) == "0-70"
+  expect known_spans([0], 11, [70]) == ""
+  expect known_spans([0], 10, [71]) == ""
+}
+
+test "the forecast says nothing about the past or the present minute" {
+  expect known_spans([0, 10], 120, [0, 60, 120, 180, 240]) == "0-10 180-240"
+}
+
+test "a stretch has the worse of its two ends" {
+  dawn = Sample { at: 0, steel: 8, air: 9, humidity: 100 }
+  noon = Sample { at: 60, steel: 30, air: 25, humidity: 60 }
+  expected = Conditions {
+    coldest_steel: 8,
+    warmest_steel: 30,
+    highest_humidity: 100,
+    highest_dew_point: 16.7,
+  }
+
+  expect between(dawn, noon) == expected and between(noon, dawn) == expected
+}
