@@ -1,0 +1,142 @@
+import ./src/section { Sample, Series }
+import ./src/units { Celsius }
+
+const hour = 60
+
+fn paint_with(rows: Str) -> Rules {
+  sheet.compile("""
+    product: Test paint
+    minimum curing temperature: 5 C
+    maximum humidity: 85 %
+    dew point margin: 3 C
+    {rows}
+    """)
+}
+
+fn primer() -> Rules {
+  paint_with("at 5 C: 16 h to 96 h\nat 15 C: 8 h to 48 h\nat 25 C: 4 h to 24 h")
+}
+
+// Samples for each hour from `first` through `last`, in air whose dew point is -9.2 C.
+fn dry(first: Int, last: Int, steel: Celsius) -> List<Sample> {
+  List.filled_by(last - first + 1, i => Sample {
+    at: (first + i) * hour,
+    steel,
+    air: 0,
+    humidity: 50,
+  })
+}
+
+// Plans for a coat at hour 0. The samples up to now are readings, and the rest are the forecast.
+fn plan_at(now_hour: Int, samples: [Sample], rules: Rules = primer()) -> Plan {
+  now = now_hour * hour
+  readings = samples.filter(sample => sample.at <= now)
+  forecast = samples.filter(sample => sample.at > now)
+  section = Section {
+    coated_at: 0,
+    readings: Series { samples: readings, max_spacing: hour },
+    forecast: Series { samples: forecast, max_spacing: hour },
+  }
+
+  plan(rules, section, now)
+}
+
+fn hours(start: Int, end: Int) -> Window { Window { start: start * hour, end: end * hour } }
+
+test "at a steady temperature, the window is just what the sheet says" {
+  expect plan_at(2, dry(0, 100, 15)) == Plan {
+    verdict: :paint,
+    windows: [hours(8, 48)],
+    earliest: 8 * hour,
+    latest: 48 * hour,
+    cured_percent: 25,
+    gap_minutes: 0,
+    hot_minutes: 0,
+  }
+}
+
+test "the sunny side is ready sooner than the shaded one, and needs sanding sooner" {
+  expect plan_at(0, dry(0, 100, 25)).windows == [hours(4, 24)]
+  expect plan_at(0, dry(0, 100, 5)).windows == [hours(16, 96)]
+}
+
+test "progress at different temperatures adds up" {
+  // Two hours at 25 C are half of the wait, which leaves half of 16 hours.
+  expect plan_at(0, dry(0, 2, 25) + dry(3, 30, 5)).earliest == 10 * hour
+}
+
+test "a cold night adds nothing toward readiness, and has no window" {
+  expect plan_at(0, dry(0, 4, 15) + dry(5, 13, 4.9) + dry(14, 30, 15)).windows == [hours(18, 30)]
+  expect plan_at(0, dry(0, 9, 15) + dry(10, 13, 4.9) + dry(14, 30, 15)).windows
+    == [hours(8, 9), hours(14, 30)]
+
+  frozen = plan_at(50, dry(0, 60, 4.9))
+  expect frozen.verdict == :no_window_yet and frozen.earliest is none and frozen.cured_percent == 0
+}
+
+test "a gap puts off the earliest time, and brings the latest forward" {
+  // Ten hours of gap use up as much of the maximum wait as twenty at 15 C.
+  found = plan_at(14, dry(0, 2, 15) + dry(12, 100, 15))
+  expect found.windows == [hours(18, 38)] and found.gap_minutes == 10 * hour
+}
+
+test "no window comes within an hour of a sample that's too near the dew point or too humid" {
+  var samples = dry(0, 30, 15)
+  samples[12] = Sample { at: 12 * hour, steel: 15, air: 20, humidity: 61 }  // Dew at 12.3 C.
+  samples[20].humidity = 85.1
+  expect plan_at(0, samples).windows == [hours(8, 11), hours(13, 19), hours(21, 30)]
+}
+
+test "a damp reading closes the present window, whatever was forecast" {
+  readings = dry(0, 9, 15) + [Sample { at: 10 * hour - 1, steel: 15, air: 16, humidity: 84 }]
+  forecast = dry(0, 20, 15)
+  section = Section {
+    coated_at: 0,
+    readings: Series { samples: readings, max_spacing: hour },
+    forecast: Series { samples: forecast, max_spacing: hour },
+  }
+
+  expect plan(primer(), section, 10 * hour).windows == [hours(11, 20)]
+}
+
+test "sanding is needed from the moment that the maximum wait runs out" {
+  expect plan_at(47, dry(0, 100, 15)).windows == [hours(47, 48)]
+  late = plan_at(48, dry(0, 100, 15))
+  expect late.verdict == :sand_first and late.windows.is_empty() and late.cured_percent == 100
+}
+
+test "with no records, sanding is needed after the hottest row's maximum wait" {
+  expect plan_at(23, []).verdict == :no_window_yet
+  expect plan_at(24, []).verdict == :sand_first
+}
+
+test "a cold spell that outlasts the maximum wait is seen coming" {
+  expect plan_at(0, dry(0, 96, 0)).verdict == :will_need_sanding
+  expect plan_at(0, dry(0, 95, 0)).verdict == :no_window_yet
+}
+
+test "a paint with no maximum wait never needs sanding" {
+  found = plan_at(9000, dry(0, 8, 20) + dry(9000, 9005, 20), paint_with("at 5 C: 8 h to unlimited"))
+  expect found.windows == [hours(9000, 9005)] and found.latest is none
+}
+
+test "steel that's hotter than the sheet counts as its hottest row, and is reported" {
+  found = plan_at(0, dry(0, 2, 60) + dry(3, 100, 25))
+  expect found.windows == [hours(4, 24)] and found.hot_minutes == 3 * hour
+}
+
+test "a wait that has to be rounded loses a minute at each end, on the safe side" {
+  found = plan_at(0, dry(0, 100, 20), paint_with("at 5 C: 37 h to 41 h"))
+  expect found.windows == [Window { start: 37 * hour + 1, end: 41 * hour - 1 }]
+}
+
+test "weather from before the coat counts for nothing" {
+  expect plan_at(-5, dry(-50, 100, 15)).windows == [hours(8, 48)]
+}
+
+test "a bad sample is refused" {
+  expect plan_at(5, dry(0, 2, 15) + dry(3, 9, -127)) fails BadInput {
+    input: :reading(3),
+    fault: :bad_temperature,
+  }
+}
