@@ -1,0 +1,201 @@
+// A small scheduling program, which prints when each section of a tower may have its next coat.
+//
+//   next_coat SHEET COATED_AT NOW SECTION.csv...
+//
+// Times are UTC, as in 2027-09-14T15:00. Each line of a section's file is a comment, or
+// `reading` or `forecast`, and then a time, the steel's and the air's degrees C, and the humidity.
+// Numbers are rounded to the nearest tenth.
+#define _DEFAULT_SOURCE
+#include <inttypes.h>
+#include <math.h>
+#include <stdio.h>
+#include <stdlib.h>
+#include <string.h>
+#include <time.h>
+#include "recoat.h"
+
+// In minutes. The sensors report hourly, and the forecast has a point for every third hour.
+enum { READING_SPACING = 60, FORECAST_SPACING = 180 };
+
+typedef struct { recoat_Sample *data; size_t size, capacity; } Samples;
+typedef struct { char text[32]; } TimeText;
+
+static void *resize(void *block, size_t size) {
+  block = realloc(block, size);
+  if (block == NULL) {
+    perror("next_coat");
+    exit(1);
+  }
+  return block;
+}
+
+static void push(Samples *samples, recoat_Sample sample) {
+  if (samples->size == samples->capacity) {
+    samples->capacity = 2 * samples->capacity + 64;
+    samples->data = resize(samples->data, samples->capacity * sizeof sample);
+  }
+  samples->data[samples->size++] = sample;
+}
+
+static TimeText format_time(int64_t minute) {
+  TimeText out;
+  time_t seconds = minute * 60;
+  strftime(out.text, sizeof out.text, "%Y-%m-%dT%H:%M", gmtime(&seconds));
+  return out;
+}
+
+static bool parse_time(const char *text, int64_t *minute) {
+  struct tm t = {0};
+  int count = sscanf(text, "%4d-%2d-%2dT%2d:%2d", &t.tm_year, &t.tm_mon, &t.tm_mday, &t.tm_hour, &t.tm_min);
+  t.tm_year -= 1900;
+  t.tm_mon -= 1;
+  *minute = timegm(&t) / 60;
+  // timegm takes February 30 for a day in March, which wouldn't print the same.
+  return count == 5 && strcmp(format_time(*minute).text, text) == 0;
+}
+
+// The library checks the real ranges. This only keeps the conversion defined.
+static bool to_tenths(double number, int64_t *tenths) {
+  if (!(fabs(number) < 1e9)) return false;
+  *tenths = llround(number * 10);
+  return true;
+}
+
+static bool read_line(const char *line, Samples *readings, Samples *forecast) {
+  if (line[0] == '#' || line[strspn(line, " \t\r\n")] == '\0') return true;
+
+  char kind[16], at[32], extra;
+  double steel, air, humidity;
+  recoat_Sample sample;
+  if (sscanf(line, "%15[^,],%31[^,],%lf,%lf,%lf %c", kind, at, &steel, &air, &humidity, &extra) != 5
+      || !parse_time(at, &sample.at) || !to_tenths(steel, &sample.steel)
+      || !to_tenths(air, &sample.air) || !to_tenths(humidity, &sample.humidity)) {
+    return false;
+  }
+
+  if (strcmp(kind, "reading") == 0) push(readings, sample);
+  else if (strcmp(kind, "forecast") == 0) push(forecast, sample);
+  else return false;
+  return true;
+}
+
+static bool read_section(const char *path, Samples *readings, Samples *forecast) {
+  FILE *file = fopen(path, "r");
+  if (file == NULL) return perror(path), false;
+
+  char *line = NULL;
+  size_t capacity = 0;
+  bool is_ok = true;
+  for (long number = 1; is_ok && getline(&line, &capacity, file) >= 0; number++) {
+    is_ok = read_line(line, readings, forecast);
+    if (!is_ok) fprintf(stderr, "%s:%ld: expected KIND,TIME,STEEL,AIR,HUMIDITY\n", path, number);
+  }
+  if (ferror(file)) perror(path), is_ok = false;
+  free(line);
+  fclose(file);
+  return is_ok;
+}
+
+static bool compile_sheet(const char *path, recoat_Rules *rules) {
+  FILE *file = fopen(path, "rb");
+  if (file == NULL) return perror(path), false;
+
+  uint8_t *text = NULL;
+  size_t size = 0;
+  while (!feof(file) && !ferror(file)) {
+    text = resize(text, size + BUFSIZ);
+    size += fread(text + size, 1, BUFSIZ, file);
+  }
+  bool is_read = !ferror(file);
+  if (!is_read) perror(path);
+  fclose(file);
+  if (!is_read) return free(text), false;
+
+  recoat_RulesOrBadSheet compiled = recoat_compile((recoat_Bytes){text, size});
+  free(text);
+  if (compiled.kind == recoat_RulesOrBadSheet_ok) return *rules = compiled.ok, true;
+
+  recoat_Str message = recoat_BadSheet_message(&compiled.failed);
+  fprintf(stderr, "%s:", path);
+  if (compiled.failed.line > 0) fprintf(stderr, "%" PRId64 ":", compiled.failed.line);
+  fprintf(stderr, " %.*s\n", (int)message.size, message.data);
+  return false;
+}
+
+static void print_plan(const char *path, const recoat_Plan *plan) {
+  static const char *const verdicts[] = {
+      [recoat_Verdict_paint] = "may be painted in these windows",
+      [recoat_Verdict_no_window_yet] = "has no window in this forecast",
+      [recoat_Verdict_will_need_sanding] = "will need sanding before the weather is fit",
+      [recoat_Verdict_sand_first] = "needs sanding first",
+  };
+  printf("\n%s is %" PRId64 "%% cured, and %s\n", path, plan->cured_percent, verdicts[plan->verdict]);
+  for (size_t i = 0; i < plan->windows.size; i++) {
+    recoat_Window window = plan->windows.data[i];
+    printf("  window      %s to %s\n", format_time(window.start).text, format_time(window.end).text);
+  }
+
+  if (plan->earliest.is_some) printf("  ready at    %s\n", format_time(plan->earliest.value).text);
+  if (plan->latest.is_some) printf("  sand from   %s\n", format_time(plan->latest.value).text);
+  if (plan->gap_minutes > 0) printf("  note        %" PRId64 " min have no readings\n", plan->gap_minutes);
+  if (plan->hot_minutes > 0) {
+    printf("  warning     %" PRId64 " min are hotter than the sheet goes, so sanding may be due sooner\n",
+           plan->hot_minutes);
+  }
+}
+
+static void print_refusal(const char *path, const recoat_Section *section, const recoat_BadInput *bad) {
+  fprintf(stderr, "%s: ", path);
+  if (bad->input.kind == recoat_Input_reading) {
+    fprintf(stderr, "reading for %s: ", format_time(section->readings.samples.data[bad->input.reading].at).text);
+  } else if (bad->input.kind == recoat_Input_forecast_point) {
+    fprintf(stderr, "forecast for %s: ",
+            format_time(section->forecast.samples.data[bad->input.forecast_point].at).text);
+  }
+  recoat_Str message = recoat_BadInput_message(bad);
+  fprintf(stderr, "%.*s\n", (int)message.size, message.data);
+}
+
+static bool report_section(const recoat_Rules *rules, const char *path, int64_t coated_at, int64_t now) {
+  Samples readings = {0}, forecast = {0};
+  bool is_ok = read_section(path, &readings, &forecast);
+  if (is_ok) {
+    recoat_Section section = {
+        .coated_at = coated_at,
+        .readings = {.samples = {readings.data, readings.size}, .max_spacing = READING_SPACING},
+        .forecast = {.samples = {forecast.data, forecast.size}, .max_spacing = FORECAST_SPACING},
+    };
+    recoat_PlanOrBadInput planned = recoat_plan(rules, &section, now);
+    is_ok = planned.kind == recoat_PlanOrBadInput_ok;
+    if (is_ok) {
+      print_plan(path, &planned.ok);
+      recoat_drop_Plan(&planned.ok);
+    } else {
+      print_refusal(path, &section, &planned.failed);
+    }
+  }
+  free(readings.data);
+  free(forecast.data);
+  return is_ok;
+}
+
+int main(int argc, char **argv) {
+  int64_t coated_at, now;
+  if (argc < 5 || !parse_time(argv[2], &coated_at) || !parse_time(argv[3], &now)) {
+    fputs("usage: next_coat SHEET COATED_AT NOW SECTION.csv...\nTimes look like 2027-09-14T15:00.\n", stderr);
+    return 2;
+  }
+
+  recoat_Rules rules;
+  if (!compile_sheet(argv[1], &rules)) return 1;
+  recoat_Str product = recoat_Rules_product_name(&rules);
+  printf("%.*s\n", (int)product.size, product.data);
+
+  // One section's bad sensor shouldn't keep the crews off the others.
+  int status = 0;
+  for (int i = 4; i < argc; i++) {
+    if (!report_section(&rules, argv[i], coated_at, now)) status = 1;
+  }
+  recoat_drop_Rules(&rules);
+  return status;
+}
