@@ -52,6 +52,20 @@ export fn Rules.product_name(self) -> Str { @product }
 // Returns how much of the minimum wait passes in a minute, at the slowest. In a gap the conditions
 // are none, and it may have been too cold to cure.
 pub fn Rules.curing_rate(self, conditions: Conditions?) -> Rate {
+  claim result == slowest_curing(self, conditions)
+
+  // Time in a gap, or below the minimum curing temperature, never counts.
+  claim if result > 0 {
+    conditions is some(known) and known.coldest_steel >= @limits.min_curing
+  }
+
+  // The paint never cures faster than the sheet promises for a temperature that the steel kept to.
+  claim if result > 0 and conditions is some(known) {
+    any row in @rows {
+      row.steel <= known.coldest_steel and result * row.min_wait <= whole_wait
+    }
+  }
+
   steel = conditions?.coldest_steel else return 0
   if steel < @limits.min_curing { return 0 }
 
@@ -62,6 +76,17 @@ pub fn Rules.curing_rate(self, conditions: Conditions?) -> Rate {
 // Returns how much of the maximum wait passes in a minute, at the fastest. In a gap the conditions
 // are none, and it may have been as hot as the sheet goes.
 pub fn Rules.aging_rate(self, conditions: Conditions?) -> Rate {
+  claim result == fastest_aging(self, conditions)
+
+  // The paint never ages more slowly than the sheet says for a temperature that the steel reached.
+  claim every row in @rows {
+    if row.max_wait is some(wait) and (conditions?.warmest_steel else row.steel) >= row.steel {
+      result * wait >= whole_wait
+    }
+  }
+
+  proof rows_are_ordered(@rows)
+
   row = match conditions {
     some(known) => @rows.first_where(row => row.steel >= known.warmest_steel) else @hottest_row()
     none => @hottest_row()
@@ -78,4 +103,41 @@ pub fn Rules.is_fit_to_paint(self, conditions: Conditions) -> Bool {
   conditions.coldest_steel >= @limits.min_curing
     and conditions.highest_humidity <= @limits.max_humidity
     and conditions.coldest_steel - @limits.dew_margin >= conditions.highest_dew_point
+}
+
+// The rate of the warmest row that the steel was sure to reach, rounded down.
+pub spec fn slowest_curing(rules: Rules, conditions: Conditions?) -> Int {
+  claim 0 <= result <= whole_wait
+
+  known = conditions else return 0
+  at = rules.rows.find_last_where(row => row.steel <= known.coldest_steel) else return 0
+  if known.coldest_steel >= rules.limits.min_curing {
+    whole_wait / rules.rows[at].min_wait
+  } else {
+    0
+  }
+}
+
+// The rate of the coldest row that the steel was sure not to pass, or of the last, rounded up.
+pub spec fn fastest_aging(rules: Rules, conditions: Conditions?) -> Int {
+  claim 0 <= result <= whole_wait
+
+  at = rules.rows.find_where(row => conditions is some(known) and known.warmest_steel <= row.steel)
+  wait = rules.rows[at else (rules.rows.size - 1)].max_wait else return 0
+  (whole_wait + wait - 1) / wait
+}
+
+// No weather cures more slowly than a gap, and none ages faster.
+pub proof fn gap_is_the_worst_case(rules: Rules, known: Conditions) {
+  claim rules.curing_rate(none) <= rules.curing_rate(known)
+  claim rules.aging_rate(none) >= rules.aging_rate(known)
+
+  rows_are_ordered(rules.rows)
+}
+
+proof fn rows_are_ordered(rows: [Row]) {
+  require every at in 1..rows.size { may_follow(rows[at - 1], rows[at]) }
+  claim every j in 0..rows.size {
+    every i in 0..j { may_follow(rows[i], rows[j]) }
+  }
 }
