@@ -1,22 +1,40 @@
 // Adds up progress that's made at a changing rate, as when paint cures or ages.
 
 import ./rules { Rate }
-import ./units { Time }
+import ./units { Time, end_of_time }
 
-// Each minute from `start` up to `end` adds `rate`. A list of these is in order of time.
+// Each minute from `start` up to `end` adds `rate`.
 pub data Run { start: Time, end: Time, rate: Rate }
+
+pub spec fn total(runs: [Run], from: Int, until: Int) -> Int {
+  runs.sum(run => run.rate * max(0, min(run.end, until) - max(run.start, from)))
+}
+
+pub spec fn are_in_order(runs: [Run]) -> Bool {
+  every j in 0..runs.size {
+    every i in 0..j { runs[i].end <= runs[j].start }
+  }
+}
 
 // Returns the progress that's made from `from` up to `until`.
 pub fn made(runs: [Run], from: Time, until: Time) -> i128 {
+  claim result == total(runs, from, until)
+
   runs.sum(run => i128(run.rate) * max(0, min(run.end, until) - max(run.start, from)))
 }
 
 // Returns the first time at which the progress since `from` is at least `goal`.
 pub fn time_of_reaching(runs: [Run], from: Time, goal: Int) -> Time? {
   require goal > 0
+  proved require are_in_order(runs)
+  claim every until: Int {
+    (total(runs, from, until) >= goal) == (result is some(time) and time <= until)
+  }
 
   var left = goal
-  for run in runs {
+  for at, run in runs {
+    invariant left > 0 and left == goal - total(runs[..at], from, end_of_time)
+
     start = max(run.start, from)
     if run.rate == 0 or run.end <= start { continue }
 

@@ -1,5 +1,4 @@
 import ./rules { whole_wait }
-import ./units { end_of_time }
 
 const warm_cold_hot: [Run; 3] = [
   Run { start: 0, end: 10, rate: 2 },

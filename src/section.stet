@@ -1,7 +1,7 @@
 // What the caller knows about one section of the tower, and the checks on it.
 
 import ./dew
-import ./units { Celsius, Humidity, Minute, Percent, Temperature, Time }
+import ./units { Celsius, Humidity, Minute, Percent, Temperature, Time, end_of_time }
 
 // A reading, or one point of a forecast.
 pub data Sample {
@@ -49,8 +49,33 @@ pub data BadInput { input: Input, fault: InputFault }
 // Says in English what's wrong. The text lasts for good, and isn't to be freed.
 export fn BadInput.message(self) -> Str { @fault.message }
 
+pub spec fn Section.makes_sense(self, now: Int) -> Bool {
+  -end_of_time <= now <= end_of_time
+    and -end_of_time <= @coated_at <= end_of_time
+    and @readings.max_spacing >= 1
+    and @forecast.max_spacing >= 1
+    and are_sound(@readings.samples)
+    and are_sound(@forecast.samples)
+    and every reading in @readings.samples { reading.at <= now }
+}
+
+pub spec fn are_sound(samples: [Sample]) -> Bool {
+  (every sample in samples { sample.is_possible() }) and every j in 0..samples.size {
+    every i in 0..j { samples[i].at < samples[j].at }
+  }
+}
+
+pub spec fn Sample.is_possible(self) -> Bool {
+  -end_of_time <= @at <= end_of_time
+    and -100 <= @steel <= 150
+    and -100 <= @air <= 150
+    and 0 < @humidity <= 100
+}
+
 // Fails at the first input that makes no sense.
 pub fn Section.check(self, now: Minute) fails BadInput {
+  claim succeeds == @makes_sense(now)
+
   if not is_time(now) { fail BadInput { input: :now, fault: :bad_time } }
   if not is_time(@coated_at) { fail BadInput { input: :coated_at, fault: :bad_time } }
 
@@ -70,7 +95,11 @@ pub fn Section.check(self, now: Minute) fails BadInput {
 }
 
 fn first_fault(samples: [Sample]) -> (Size, InputFault)? {
+  claim (result is none) == are_sound(samples)
+
   for index, sample in samples {
+    invariant are_sound(samples[..index])
+
     if sample.fault() is some(fault) { return (index, fault) }
     if index > 0 and sample.at <= samples[index - 1].at { return (index, :out_of_order) }
   }

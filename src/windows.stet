@@ -1,16 +1,53 @@
 // Finds the spans of time whose weather is fit for painting.
 
-import ./rules { Rules }
+import ./rules { Limits, Rules }
 import ./timeline { Stretch }
 import ./units { Minute, Time }
 
 // A coat may go on in any minute from `start` up to, but not including, `end`.
 pub data Window { start: Minute, end: Minute }
 
+pub spec fn covers(windows: [Window], minute: Int) -> Bool {
+  any window in windows { window.start <= minute < window.end }
+}
+
+// The weather in that minute is known, and is within each of the sheet's limits.
+pub spec fn is_fit_at(rules: Rules, stretches: [Stretch], minute: Int) -> Bool {
+  any stretch in stretches {
+    stretch.start <= minute < stretch.end and is_within(rules.limits, stretch)
+  }
+}
+
+pub spec fn is_within(limits: Limits, stretch: Stretch) -> Bool {
+  stretch.conditions is some(known)
+    and known.coldest_steel >= limits.min_curing
+    and known.highest_humidity <= limits.max_humidity
+    and known.coldest_steel >= known.highest_dew_point + limits.dew_margin
+}
+
 // Returns the fit weather from `from` up to `until`, in order. No two windows touch.
 pub fn fit_windows(rules: Rules, stretches: [Stretch], from: Time, until: Time) -> List<Window> {
+  proved require timeline.are_in_order(stretches)
+  claim every minute: Int {
+    covers(result, minute) == (from <= minute < until and is_fit_at(rules, stretches, minute))
+  }
+
+  claim every window in result { window.start < window.end }
+  claim every i in 1..result.size { result[i - 1].end < result[i].start }
+
   var windows = List<Window>()
-  for stretch in stretches {
+  for at, stretch in stretches {
+    invariant every minute: Int {
+      covers(windows, minute)
+        == (from <= minute < until and is_fit_at(rules, stretches[..at], minute))
+    }
+
+    invariant every window in windows { window.start < window.end }
+    invariant every i in 1..windows.size { windows[i - 1].end < windows[i].start }
+    invariant if windows.last() is some(last) {
+      every i in at..stretches.size { last.end <= stretches[i].start }
+    }
+
     start = max(stretch.start, from)
     end = min(stretch.end, until)
     if start >= end or not is_fit(rules, stretch) { continue }
