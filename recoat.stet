@@ -1,13 +1,15 @@
 // Finds the hours when another coat of paint may go on. Compile a paint's data sheet once, with
 // `compile`, and then call `plan` for a section whenever its readings or its forecast change.
 
-import ./src/progress { Run }
+must only panic explicitly
+
+import ./src/curing { aged, cured, has_come }
 import ./src/rules { Rules, whole_wait }
 import ./src/section { BadInput, Section }
 import ./src/sheet
-import ./src/timeline { Stretch }
+import ./src/timeline { count_minutes }
 import ./src/units { Minute, Time, end_of_time }
-import ./src/windows { Window, fit_windows }
+import ./src/windows { Window, covers, fit_windows, is_fit_at }
 
 pub type Verdict =
   // There's at least one window, which may begin later than now.
@@ -45,38 +47,75 @@ pub data Plan {
 
 // Works out when a section may have its next coat. The plan keeps no pointer to the arguments.
 export fn plan(rules: Rules, section: Section, now: Minute) -> Plan fails BadInput {
+  claim succeeds == section.makes_sense(now)
+
+  claim if succeeds {
+    weather = timeline.stretches(section, now)
+    coat = section.coated_at
+    every minute: Time {
+      is_ready = cured(rules, weather, coat, minute) >= whole_wait
+      is_too_late = aged(rules, weather, coat, minute + 1) > whole_wait
+      is_ready == has_come(result.earliest, minute)
+        and is_too_late == has_come(result.latest, minute)
+    }
+  }
+
+  // A minute is offered just when it's still to come, it's between those times, and it's fit.
+  claim if succeeds {
+    every minute: Int {
+      covers(result.windows, minute)
+        == (minute >= now
+          and has_come(result.earliest, minute)
+          and not has_come(result.latest, minute)
+          and is_fit_at(rules, timeline.stretches(section, now), minute))
+    }
+  }
+
+  claim if succeeds {
+    (result.verdict is :sand_first) == has_come(result.latest, now)
+  }
+
+  claim if succeeds { (result.verdict is :paint) == (result.windows.size > 0) }
+  claim if succeeds {
+    every window in result.windows { window.start < window.end }
+  }
+
+  // No window touches a reading, or a forecast point, at which the steel is near the dew point.
+  claim if succeeds {
+    every sample in timeline.evidence(section, now) {
+      if covers(result.windows, sample.at) {
+        sample.steel >= sample.dew_point() + rules.limits.dew_margin
+      }
+    }
+  }
+
   section.check(now)
 
   coated_at = section.coated_at
   stretches = timeline.stretches(section, now)
-  curing = stretches.map(each => run_of(each, rules.curing_rate(each.conditions)))
-  aging = stretches.map(each => run_of(each, rules.aging_rate(each.conditions)))
-
-  // Using up exactly the whole maximum wait is allowed, and the minute that goes past it isn't.
-  earliest = progress.time_of_reaching(curing, coated_at, whole_wait)
-  latest = progress.time_of_reaching(aging, coated_at, whole_wait + 1).map(past => past - 1)
+  earliest = curing.earliest_time(rules, stretches, coated_at)
+  latest = curing.latest_time(rules, stretches, coated_at)
   deadline = latest else end_of_time
-
   windows = match earliest {
     some(ready) => fit_windows(rules, stretches, max(ready, now), deadline)
     none => []
   }
 
+  prove if windows.size > 0 { covers(windows, windows[0].start) }
+
   forecast_end = stretches[stretches.size - 1].start
-  cured = min(progress.made(curing, coated_at, now), whole_wait)
+  hottest = rules.hottest_row().steel
   Plan {
     verdict: verdict_for(windows, latest, now, forecast_end),
     windows,
     earliest,
     latest,
-    cured_percent: Int(cured * 100 / whole_wait),
-    gap_minutes: gap_minutes(stretches, coated_at, now),
-    hot_minutes: hot_minutes(rules, stretches, coated_at, deadline),
+    cured_percent: curing.cured_percent(rules, stretches, coated_at, now),
+    gap_minutes: count_minutes(stretches, coated_at, now, conditions => conditions is none),
+    hot_minutes: count_minutes(stretches, coated_at, deadline, conditions => {
+      conditions is some(known) and known.warmest_steel > hottest
+    }),
   }
-}
-
-fn run_of(stretch: Stretch, rate: rules.Rate) -> Run {
-  Run { start: stretch.start, end: stretch.end, rate }
 }
 
 fn verdict_for(windows: [Window], latest: Minute?, now: Minute, forecast_end: Minute) -> Verdict {
@@ -87,16 +126,4 @@ fn verdict_for(windows: [Window], latest: Minute?, now: Minute, forecast_end: Mi
     some(deadline) if deadline <= forecast_end => :will_need_sanding
     else => :no_window_yet
   }
-}
-
-fn gap_minutes(stretches: [Stretch], from: Time, until: Time) -> Int {
-  stretches.sum(each => if each.conditions is none { each.minutes_within(from, until) } else { 0 })
-}
-
-fn hot_minutes(rules: Rules, stretches: [Stretch], from: Time, until: Time) -> Int {
-  hottest = rules.hottest_row().steel
-  stretches.sum(each => match each.conditions {
-    some(known) if known.warmest_steel > hottest => each.minutes_within(from, until)
-    else => 0
-  })
 }

@@ -1,6 +1,6 @@
 // Adds up progress that's made at a changing rate, as when paint cures or ages.
 
-import ./rules { Rate }
+import ./rules { Rate, whole_wait }
 import ./units { Time, end_of_time }
 
 // Each minute from `start` up to `end` adds `rate`.
@@ -18,9 +18,18 @@ pub spec fn are_in_order(runs: [Run]) -> Bool {
 
 // Returns the progress that's made from `from` up to `until`.
 pub fn made(runs: [Run], from: Time, until: Time) -> i128 {
+  proved require are_in_order(runs)
   claim result == total(runs, from, until)
 
-  runs.sum(run => i128(run.rate) * max(0, min(run.end, until) - max(run.start, from)))
+  var sum: i128 = 0
+  for at, run in runs {
+    invariant sum >= 0 and sum == total(runs[..at], from, until)
+    invariant every i in at..runs.size { sum <= whole_wait * (runs[i].start + end_of_time) }
+
+    sum += i128(run.rate) * max(0, min(run.end, until) - max(run.start, from))
+  }
+
+  sum
 }
 
 // Returns the first time at which the progress since `from` is at least `goal`.

@@ -1,5 +1,3 @@
-import ./rules { whole_wait }
-
 const warm_cold_hot: [Run; 3] = [
   Run { start: 0, end: 10, rate: 2 },
   Run { start: 10, end: 50, rate: 0 },

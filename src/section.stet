@@ -115,4 +115,8 @@ fn Sample.fault(self) -> InputFault? {
 
 fn is_time(minute: Minute) -> Bool { Time.of(minute) is not none }
 
-pub fn Sample.dew_point(self) -> Celsius { dew.dew_point(@air, @humidity) }
+pub fn Sample.dew_point(self) -> Celsius {
+  require -100 <= @air <= 150 and 0 < @humidity <= 100
+
+  dew.dew_point(@air, @humidity)
+}

@@ -89,6 +89,8 @@ fn is_bridged(section: Section, now: Time, start: Time, end: Time) -> Bool {
 
 // Nobody knows when the weather changed between two samples, so the worse one stands for it all.
 fn between(before: Sample, after: Sample) -> Conditions {
+  proved require before.is_possible() and after.is_possible()
+
   Conditions {
     coldest_steel: min(before.steel, after.steel),
     warmest_steel: max(before.steel, after.steel),
@@ -97,7 +99,24 @@ fn between(before: Sample, after: Sample) -> Conditions {
   }
 }
 
-// Returns how many of the stretch's minutes are from `from` up to `until`.
-pub fn Stretch.minutes_within(self, from: Time, until: Time) -> Int {
-  max(0, min(@end, until) - max(@start, from))
+// Returns how many of the minutes from `from` up to `until` have conditions that pass a test.
+pub fn count_minutes(
+  weather: [Stretch],
+  from: Time,
+  until: Time,
+  counts: pure fn(Conditions?) -> Bool,
+) -> Int {
+  proved require are_in_order(weather)
+
+  var minutes = 0
+  for at, each in weather {
+    invariant minutes >= 0
+      and every i in at..weather.size { minutes <= weather[i].start + end_of_time }
+
+    if counts(each.conditions) {
+      minutes += max(0, min(each.end, until) - max(each.start, from))
+    }
+  }
+
+  minutes
 }
