@@ -129,8 +129,14 @@ pub spec fn fastest_aging(rules: Rules, conditions: Conditions?) -> Int {
 
 // No weather cures more slowly than a gap, and none ages faster.
 pub proof fn gap_is_the_worst_case(rules: Rules, known: Conditions) {
-  claim rules.curing_rate(none) <= rules.curing_rate(known)
-  claim rules.aging_rate(none) >= rules.aging_rate(known)
+  claim slowest_curing(rules, none) <= slowest_curing(rules, known)
+  claim fastest_aging(rules, none) >= fastest_aging(rules, known)
+
+  rows_are_ordered(rules.rows)
+}
+
+pub proof fn hottest_row_cures_fastest(rules: Rules, conditions: Conditions?) {
+  claim slowest_curing(rules, conditions) * rules.rows[rules.rows.size - 1].min_wait <= whole_wait
 
   rows_are_ordered(rules.rows)
 }
