@@ -49,6 +49,7 @@ pub data Plan {
 export fn plan(rules: Rules, section: Section, now: Minute) -> Plan fails BadInput {
   claim succeeds == section.makes_sense(now)
 
+  // The earliest and latest times are just when the two waits are used up.
   claim if succeeds {
     weather = timeline.stretches(section, now)
     coat = section.coated_at
@@ -101,6 +102,7 @@ export fn plan(rules: Rules, section: Section, now: Minute) -> Plan fails BadInp
     none => []
   }
 
+  // Any window has a minute that's before the deadline, so sanding can't be due yet.
   prove if windows.size > 0 { covers(windows, windows[0].start) }
 
   forecast_end = stretches[stretches.size - 1].start

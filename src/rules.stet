@@ -41,7 +41,7 @@ pub fn may_follow(colder: Row, warmer: Row) -> Bool {
 }
 
 pub fn Rules.new(take product: Text, limits: Limits, take rows: List<Row>) -> Rules {
-  require rows.size > 0 and every at in 1..rows.size { may_follow(rows[at - 1], rows[at]) }
+  proved require rows.size > 0 and every at in 1..rows.size { may_follow(rows[at - 1], rows[at]) }
 
   Rules { product, limits, rows }
 }

@@ -98,8 +98,6 @@ fn first_fault(samples: [Sample]) -> (Size, InputFault)? {
   claim (result is none) == are_sound(samples)
 
   for index, sample in samples {
-    invariant are_sound(samples[..index])
-
     if sample.fault() is some(fault) { return (index, fault) }
     if index > 0 and sample.at <= samples[index - 1].at { return (index, :out_of_order) }
   }

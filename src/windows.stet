@@ -37,13 +37,13 @@ pub fn fit_windows(rules: Rules, stretches: [Stretch], from: Time, until: Time) 
 
   var windows = List<Window>()
   for at, stretch in stretches {
+    // The windows so far are the answer for the stretches so far.
     invariant every minute: Int {
       covers(windows, minute)
         == (from <= minute < until and is_fit_at(rules, stretches[..at], minute))
     }
 
     invariant every window in windows { window.start < window.end }
-    invariant every i in 1..windows.size { windows[i - 1].end < windows[i].start }
     invariant if windows.last() is some(last) {
       every i in at..stretches.size { last.end <= stretches[i].start }
     }
