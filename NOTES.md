@@ -23,3 +23,23 @@ The spec is silent on these. Each has the answer that the library gives today.
    nobody knows the weather.
 6. Every minute that's fit for painting is offered to me.
 7. A sheet or a reading that makes no sense is refused, and I'm told which line or reading it was.
+
+## Other rules
+- Temperatures in a sheet are the steel's. The air's is used only for the dew point, which is taken
+  over water even below freezing.
+- Steel that's exactly at the minimum curing temperature or the dew point margin is fit for painting,
+  and so is air that's exactly at the maximum humidity.
+- Between two samples, the colder steel is compared with the higher dew point, even if those come
+  from different samples.
+- Steel that's colder than every row doesn't cure, and ages as the coldest row does. Cold time uses
+  up the maximum wait like any other.
+- Forecast points for now or earlier are checked and then ignored, so they never fill a gap.
+- The last reading is joined to the first forecast point if the reading is within the readings'
+  `max_spacing` of now, and the point is within the forecast's. Otherwise the time between is a gap.
+  So a window includes the present minute only if a recent reading allows it.
+- A wait of up to 36 whole minutes, hours or days is counted exactly, as are most round ones. Others,
+  such as 37 h, are rounded to the safe side, which costs at most a minute of curing or aging.
+- A coat may be planned for the future. Weather from before it counts for nothing.
+- A humidity of 0% is refused, as the mark of a dead sensor.
+- A sheet's dew point margin has to be above zero, each maximum wait has to be longer than its
+  minimum, and no wait may be over 100 years.

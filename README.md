@@ -1,4 +1,118 @@
 # recoat
 
-A library for C that compiles paint data sheets into curing rules, and finds the hours when another
-coat may go on. SPEC.md has the brief, and NOTES.md has the rules.
+A library for C that says when another coat of paint may go on. It compiles a paint's data sheet
+into curing rules. Then, from one section's readings and forecast, it adds up how far the last coat
+has cured, and returns the windows for the next one, or says that sanding is needed first. The
+caller keeps the sensors, the clock and the crews. NOTES.md has the choices that the brief left open.
+
+## Try it
+    stet build --lib c recoat.stet -o dist/c
+    cc -O2 -iquote dist/c hosts/c/next_coat.c dist/c/librecoat.a -pthread -lm -o dist/next_coat
+    dist/next_coat examples/primer.sheet 2027-09-14T15:00 2027-09-14T21:00 examples/sunny.csv examples/shaded.csv
+
+The two times are when the last coat went on, and now. They're in UTC, as is the answer:
+
+    Meadowlark 400 epoxy primer
+
+    examples/sunny.csv is 100% cured, and may be painted in these windows
+      window      2027-09-14T21:00 to 2027-09-15T03:00
+      window      2027-09-15T15:00 to 2027-09-15T21:33
+      ready at    2027-09-14T19:54
+      sand from   2027-09-15T21:33
+
+    examples/shaded.csv is 20% cured, and may be painted in these windows
+      window      2027-09-15T21:00 to 2027-09-16T03:00
+      window      2027-09-16T15:00 to 2027-09-17T03:00
+      window      2027-09-17T15:00 to 2027-09-17T21:00
+      ready at    2027-09-15T21:00
+      sand from   2027-09-18T03:28
+      note        180 min have no readings
+
+## A data sheet
+    # A line that begins with # is a comment.
+    product: Meadowlark 400 epoxy primer
+    minimum curing temperature: 5 C
+    maximum humidity: 85 %
+    dew point margin: 3 C
+    at 5 C: 36 h to unlimited
+    at 20 C: 12 h to 7 d
+    at 40 C: 3.5 h to 36 h
+
+All four settings and at least one row are required, in any order. A row gives the minimum and the
+maximum wait at a temperature of the steel, in `min`, `h` or `d`, and may not wait longer than a
+colder row. **The hottest row stands for anything hotter,** so give one as hot as your steel gets.
+
+## Calling it
+Times are whole minutes since 1970, temperatures are tenths of a degree Celsius, and humidity is
+tenths of a percent. dist/c/recoat.h explains each field.
+
+```c
+#include <stdio.h>
+#include <string.h>
+#include "recoat.h"
+
+int main(void) {
+  const char *sheet = "product: Quick primer\n"
+                      "minimum curing temperature: 5 C\n"
+                      "maximum humidity: 85 %\n"
+                      "dew point margin: 3 C\n"
+                      "at 10 C: 2 h to 3 d\n"
+                      "at 30 C: 1 h to 1 d\n";
+  recoat_RulesOrBadSheet rules = recoat_compile((recoat_Bytes){(const uint8_t *)sheet, strlen(sheet)});
+  if (rules.kind != recoat_RulesOrBadSheet_ok) return 1;  // rules.failed says where and why.
+
+  recoat_Sample reading = {.at = 0, .steel = 215, .air = 200, .humidity = 500};
+  recoat_Sample forecast = {.at = 180, .steel = 240, .air = 220, .humidity = 450};
+  recoat_Section section = {
+      .coated_at = 0,
+      .readings = {.samples = {&reading, 1}, .max_spacing = 15},
+      .forecast = {.samples = {&forecast, 1}, .max_spacing = 180},
+  };
+  recoat_PlanOrBadInput plan = recoat_plan(&rules.ok, &section, /* now */ 10);
+  if (plan.kind != recoat_PlanOrBadInput_ok) return 1;  // plan.failed says where and why.
+
+  if (plan.ok.hot_minutes > 0) puts("Hotter than the sheet goes: sanding may be due sooner.");
+  if (plan.ok.verdict == recoat_Verdict_sand_first) puts("Sand first.");
+  for (size_t i = 0; i < plan.ok.windows.size; i++) {
+    recoat_Window window = plan.ok.windows.data[i];
+    printf("Paint from minute %lld to %lld.\n", (long long)window.start, (long long)window.end);
+  }
+
+  recoat_drop_Plan(&plan.ok);
+  recoat_drop_Rules(&rules.ok);
+}
+```
+That prints `Paint from minute 120 to 180.`
+
+- Samples that are more than `max_spacing` minutes apart leave a *gap*. Between closer ones, the
+  worse of the two stands for the whole time.
+- A sample that's impossible or out of order is refused by its index. Leave it out and call again.
+- `plan` keeps no state, so pass all the readings since the last coat. A million samples take about
+  0.2 s and 110 MB. Threads may share one set of rules.
+
+## What's proved
+These hold for any compiled sheet and any records, taking the dew point as the library works it out.
+- A minute is in a window just when it isn't in the past, the minimum wait is over, the maximum
+  hasn't run out, and the weather is known and within the sheet's limits. So no window has a minute
+  of a gap, or one between neighboring samples of which either is too near the dew point.
+- The earliest and latest times are the minutes at which the waits are used up. The verdict is
+  `sand_first` just when the latest has come, and `paint` just when there's a window.
+- Time below the minimum curing temperature, or in a gap, adds nothing toward readiness. No coat is
+  ready before it has been warm for the shortest wait on its sheet.
+- A coat never cures faster than the warmest row that its steel stayed at or above, and never ages
+  more slowly than a row that its steel reached. Turning known weather into a gap never makes it
+  ready sooner or puts off sanding.
+- A plan is refused just when a number is out of range, samples are out of order, or a reading is
+  later than now.
+- No input causes an overflow or an index out of range in the library's own code.
+
+## What's only tested
+- Reading a sheet's text, and which line or sample a refusal names.
+- The dew point, which comes from the Magnus formula and is rounded up to a tenth. Its range is
+  checked on every call, and a test tries every temperature and humidity that's accepted.
+- `gap_minutes`, `hot_minutes`, `cured_percent` below 100, and the choice between `no_window_yet` and
+  `will_need_sanding`. Whole plans are compared with a model that goes a minute at a time.
+- The C interface and the small caller, by test/hosts.sh.
+
+A sensor that's stuck at a plausible value isn't detected. Running out of memory ends the process,
+unless the call is inside `recoat_TRY`.
