@@ -116,5 +116,8 @@ fn is_time(minute: Minute) -> Bool { Time.of(minute) is not none }
 pub fn Sample.dew_point(self) -> Celsius {
   require -100 <= @air <= 150 and 0 < @humidity <= 100
 
+  // Other claims call this too, so only this one would notice if it used the steel's temperature.
+  claim result == dew.dew_point(@air, @humidity)
+
   dew.dew_point(@air, @humidity)
 }
