@@ -1,34 +1,100 @@
 // Compares the library with a slow model that walks through time a minute at a time. The model has
-// its own sheet, dew points and arithmetic, and calls nothing of the library's.
+// its own sheets, dew points and arithmetic, and calls nothing of the library's.
 
 import ../recoat { Plan, Verdict, plan }
 import ../src/section { Sample, Section, Series }
 import ../src/sheet
 import ../src/units { Celsius, Percent }
 
-const sheet_text = """
-  product: Quick paint
-  minimum curing temperature: 5 C
-  maximum humidity: 85 %
-  dew point margin: 3 C
-  at 0 C: 12 min to 120 min
-  at 15 C: 5 min to 60 min
-  at 25 C: 3 min to 24 min
-  """
+data Row { steel: Celsius, min_wait: Int, max_wait: Int? }
+data Paint { min_curing: Celsius, max_humidity: Percent, margin: Celsius, rows: List<Row> }
 
-// Each wait is counted in 120ths, which is exact. These are the 120ths that pass in one minute.
-table Steel | degrees: Celsius | cures: Int | ages: Int {
-  frozen    | -5               | 0          | 1
-  cold      | 4.9              | 0          | 2
-  cool      | 5                | 10         | 2
-  mild      | 15               | 24         | 2
-  warm      | 15.1             | 24         | 5
-  hot       | 25               | 40         | 5
-  baking    | 60               | 40         | 5
+fn Paint.sheet_text(self) -> Text {
+  rows = @rows.map(row => {
+    longest = if row.max_wait is some(wait) { "{wait} min" } else { "unlimited" }
+    "at {row.steel} C: {row.min_wait} min to {longest}"
+  })
+
+  """
+    product: Quick paint
+    minimum curing temperature: {@min_curing} C
+    maximum humidity: {@max_humidity} %
+    dew point margin: {@margin} C
+    {rows.join("\n")}
+    """
 }
 
-const whole = 120
-const fastest_aging = 5
+// The shortest minimum wait that the sheet promises for this steel. It's none if it doesn't cure.
+fn Paint.min_wait(self, steel: Celsius) -> Int? {
+  if steel < @min_curing { return none }
+  @rows.filter(row => row.steel <= steel).map(row => row.min_wait).min()
+}
+
+// The longest maximum wait that the sheet promises for this steel. It's none if that's unlimited.
+fn Paint.max_wait(self, steel: Celsius) -> Int? {
+  rows = @rows.filter(row => row.steel >= min(steel, @hottest()))
+  if rows.any(row => row.max_wait is none) { return none }
+  rows.filter_map(row => row.max_wait).max()
+}
+
+fn Paint.hottest(self) -> Celsius { @rows.map(row => row.steel).max() else panic("it has a row") }
+
+const quick_paint = Paint {
+  min_curing: 5,
+  max_humidity: 85,
+  margin: 3,
+  rows: [
+    Row { steel: 0, min_wait: 12, max_wait: 120 },
+    Row { steel: 15, min_wait: 5, max_wait: 60 },
+    Row { steel: 25, min_wait: 3, max_wait: 24 },
+  ],
+}
+
+// Its minimum curing temperature is below its coldest row, which is unlimited, and the library has
+// to round two of its waits.
+const awkward_paint = Paint {
+  min_curing: -5,
+  max_humidity: 60,
+  margin: 0.1,
+  rows: [
+    Row { steel: 5, min_wait: 37, max_wait: none },
+    Row { steel: 15.1, min_wait: 12, max_wait: 41 },
+  ],
+}
+
+const lasting_paint = Paint {
+  min_curing: 15,
+  max_humidity: 100,
+  margin: 8.3,
+  rows: [Row { steel: 4.9, min_wait: 5, max_wait: none }],
+}
+
+// Each wait is counted in these parts, which is exact for all the waits here.
+const whole = 120 * 37 * 41
+const longest_wait = 120
+
+// How much of a wait has passed. The library has to round waits of 37 and 41 minutes, which only
+// shows where the exact sum is just at a limit. There it has to come down on the safe side.
+data Progress { parts: Int = 0, rounding: Int = 0 }
+
+fn Progress.add_minute(edit self, wait: Int?) {
+  minutes = wait else return
+  @parts += whole / minutes
+  if minutes is 37 | 41 { @rounding = 1 }
+}
+
+fn Progress.percent(self) -> Int { min(100, (@parts * 100 - @rounding) / whole) }
+fn Progress.is_overrun(self) -> Bool { @parts + @rounding > whole }
+
+table Steel | degrees: Celsius {
+  frozen    | -5
+  cold      | 4.9
+  cool      | 5
+  mild      | 15
+  warm      | 15.1
+  hot       | 25
+  baking    | 60
+}
 
 table Air | degrees: Celsius | humidity: Percent | dew: Celsius {
   dry     | 0                | 50                | -9.2
@@ -37,6 +103,40 @@ table Air | degrees: Celsius | humidity: Percent | dew: Celsius {
   foggy   | 0                | 85.1              | -2.2
   muggy   | 20               | 60                | 12.0
   sultry  | 25               | 60                | 16.7
+}
+
+type Choice = Int where 0 <= it <= 4
+data RowChoice { steel: Steel, min_wait: Choice, max_wait: Choice }
+
+data PaintChoice {
+  min_curing: Steel,
+  max_humidity: Choice,
+  margin: Choice,
+  first_row: RowChoice,
+  more_rows: List<RowChoice>,
+}
+
+// Each column is sorted by itself, so that a warmer row never waits longer.
+fn paint_of(choice: PaintChoice) -> Paint {
+  humidities: [Percent; 5] = [85, 100, 85.1, 60, 50]
+  margins: [Celsius; 5] = [3, 0.1, 3.1, 4.9, 8.3]
+  min_waits = [37, 12, 5, 3, 1]
+  max_waits: [Int?; 5] = [none, 120, 60, 41, 40]
+
+  chosen = [choice.first_row] + choice.more_rows.first_items(4)
+  steels = Steel.all.filter(steel => chosen.any(row => row.steel == steel))
+  shortest = chosen.map(row => row.min_wait).sorted()
+  longest = chosen.map(row => row.max_wait).sorted()
+  Paint {
+    min_curing: choice.min_curing.degrees,
+    max_humidity: humidities[choice.max_humidity],
+    margin: margins[choice.margin],
+    rows: List.filled_by(steels.size, i => Row {
+      steel: steels[i].degrees,
+      min_wait: min_waits[shortest[i]],
+      max_wait: max_waits[longest[i]],
+    }),
+  }
 }
 
 type Small = Int where 1 <= it <= 7
@@ -60,7 +160,7 @@ fn points_of(spells: [Spell], start: Int) -> List<Point> {
 const reading_spacing = 4
 const forecast_spacing = 6
 
-data World { coated_at: Int, now: Int, readings: List<Point>, forecast: List<Point> }
+data World { paint: Paint, coated_at: Int, now: Int, readings: List<Point>, forecast: List<Point> }
 
 // Returns the samples on each side of a minute, unless it's in a gap.
 fn World.around(self, minute: Int) -> (Point, Point)? {
@@ -78,9 +178,11 @@ fn World.around(self, minute: Int) -> (Point, Point)? {
   if is_close { (before, after) } else { none }
 }
 
-fn is_fit(a: Point, b: Point) -> Bool {
+fn Paint.is_fit(self, a: Point, b: Point) -> Bool {
   [a.steel, b.steel].all(steel => [a.air, b.air].all(air => {
-    steel.degrees >= 5 and air.humidity <= 85 and steel.degrees >= air.dew + 3
+    steel.degrees >= @min_curing
+      and air.humidity <= @max_humidity
+      and steel.degrees >= air.dew + @margin
   }))
 }
 
@@ -93,7 +195,7 @@ fn World.planned(self) -> Plan {
     forecast: Series { samples: forecast, max_spacing: forecast_spacing },
   }
 
-  plan(sheet.compile(sheet_text), section, @now)
+  plan(sheet.compile(@paint.sheet_text()), section, @now)
 }
 
 fn samples_of(points: [Point]) -> List<Sample> {
@@ -114,34 +216,39 @@ fn World.expect_agreement(self) {
   last_sample =
     (@readings + @forecast.filter(point => point.at > @now)).last().map(point => point.at)
 
-  var cured = 0, aged = 0, cured_by_now = 0, gap_minutes = 0, hot_minutes = 0
+  var cured = Progress {}, aged = Progress {}, cured_percent = 0, gap_minutes = 0, hot_minutes = 0
   var earliest: Int? = none, latest: Int? = none, allowed = List<Int>()
-  for minute in @coated_at..max(@coated_at, max(@now, last_sample else @now)) + whole + 1 {
+  for minute in @coated_at..max(@coated_at, max(@now, last_sample else @now)) + longest_wait + 1 {
     ends = @around(minute)
-    aged += if ends is some((a, b)) { max(a.steel.ages, b.steel.ages) } else { fastest_aging }
-    if aged > whole and latest is none { latest = minute }
+    warmest: Celsius = if ends is some((a, b)) {
+      max(a.steel.degrees, b.steel.degrees)
+    } else {
+      150
+    }
+
+    aged.add_minute(@paint.max_wait(warmest))
+    if aged.is_overrun() and latest is none { latest = minute }
 
     if ends is some((a, b)) {
-      if minute >= @now and cured >= whole and aged <= whole and is_fit(a, b) {
+      if minute >= @now and earliest is not none and latest is none and @paint.is_fit(a, b) {
         allowed.push(minute)
       }
 
-      if aged <= whole and (a.steel is :baking or b.steel is :baking) { hot_minutes += 1 }
-      cured += min(a.steel.cures, b.steel.cures)
+      if latest is none and warmest > @paint.hottest() { hot_minutes += 1 }
+      cured.add_minute(@paint.min_wait(min(a.steel.degrees, b.steel.degrees)))
     } else if minute < @now {
       gap_minutes += 1
     }
 
-    if cured >= whole and earliest is none { earliest = minute + 1 }
-    if minute < @now { cured_by_now = cured }
+    if cured.percent() == 100 and earliest is none { earliest = minute + 1 }
+    if minute < @now { cured_percent = cured.percent() }
   }
 
-  deadline = latest else panic("this paint ages in any weather")
   verdict: Verdict = if allowed.size > 0 {
     :paint
-  } else if deadline <= @now {
+  } else if latest is some(deadline) and deadline <= @now {
     :sand_first
-  } else if last_sample is some(at) and deadline <= at {
+  } else if latest is some(deadline) and last_sample is some(at) and deadline <= at {
     :will_need_sanding
   } else {
     :no_window_yet
@@ -149,16 +256,17 @@ fn World.expect_agreement(self) {
 
   expect minutes_of(found) == allowed
   expect (found.verdict, found.earliest, found.latest) == (verdict, earliest, latest)
-  expect found.cured_percent == min(100, cured_by_now * 100 / whole)
+  expect found.cured_percent == cured_percent
   expect (found.gap_minutes, found.hot_minutes) == (gap_minutes, hot_minutes)
   for i in 1..found.windows.size { expect found.windows[i - 1].end < found.windows[i].start }
 }
 
 // The forecast begins a little before now, so that it overlaps the readings.
-fn world_of(past: [Spell], future: [Spell], delay: Small, coat: u8) -> World {
+fn world_of(paint: Paint, past: [Spell], future: [Spell], delay: Small, coat: u8) -> World {
   readings = points_of(past, 0)
   now = (readings.last()?.at else 0) + delay - 1
   World {
+    paint,
     coated_at: Int(coat) % (now + 20) - 5,
     now,
     readings,
@@ -167,10 +275,21 @@ fn world_of(past: [Spell], future: [Spell], delay: Small, coat: u8) -> World {
 }
 
 test "a plan agrees with the model" (past: [Spell], future: [Spell], delay: Small, coat: u8) {
-  world_of(past, future, delay, coat).expect_agreement()
+  world_of(quick_paint, past, future, delay, coat).expect_agreement()
+}
+
+test "a plan agrees with the model for any sheet" (
+  choice: PaintChoice,
+  past: [Spell],
+  future: [Spell],
+  delay: Small,
+  coat: u8,
+) {
+  world_of(paint_of(choice), past, future, delay, coat).expect_agreement()
 }
 
 test "a plan agrees with the model for every change of weather" {
+  paint = each(quick_paint, awkward_paint, lasting_paint)
   for first in Steel.all {
     for second in Steel.all {
       for air in Air.all {
@@ -180,7 +299,7 @@ test "a plan agrees with the model for every change of weather" {
           Spell { steel: first, air: :fresh, spacing: 6, count: 7 },
         ]
 
-        world_of(past, future, 2, 8).expect_agreement()
+        world_of(paint, past, future, 2, 8).expect_agreement()
       }
     }
   }
@@ -193,7 +312,7 @@ test "an outage never offers a minute that the lost readings would have ruled ou
   coat: u8,
   outage: u8,
 ) {
-  full = world_of(past, future, delay, coat)
+  full = world_of(quick_paint, past, future, delay, coat)
 
   // The outage is over by now. One that has lasted no longer than the spacing isn't a gap yet.
   from = full.now - reading_spacing - Int(outage) % (full.now + 1)
@@ -208,6 +327,7 @@ test "an outage never offers a minute that the lost readings would have ruled ou
 
 test "a reading that's missing but not yet overdue leaves no gap" {
   world = World {
+    paint: quick_paint,
     coated_at: 6,
     now: 9,
     readings: [Point { at: 6, steel: :mild, air: :muggy }],
