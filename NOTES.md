@@ -13,6 +13,8 @@ The spec is silent on these. Each has the answer that the library gives today.
 4. **May a coat go on steel that's below the minimum curing temperature?** No.
 5. **Does damp weather slow or spoil the coat that's curing?** No. The moisture limits only decide
    when the next coat may go on.
+6. **Which is believed, if a reading and a forecast point are for the same minute?** The reading,
+   even if it's the drier one. A reading overrules all that was forecast for its minute or before.
 
 ## Rules that must always hold
 1. I'm never told to paint before the last coat has had its minimum wait.
@@ -33,7 +35,9 @@ The spec is silent on these. Each has the answer that the library gives today.
   from different samples.
 - Steel that's colder than every row doesn't cure, and ages as the coldest row does. Cold time uses
   up the maximum wait like any other.
-- Forecast points for now or earlier are checked and then ignored, so they never fill a gap.
+- A forecast point for now or earlier never fills a gap, and never makes the weather better. If it's
+  later than the last reading, it counts with that reading and the next point, and the worst of them
+  stands for all the time between those two. Otherwise it's checked and then ignored.
 - The last reading is joined to the first forecast point if the reading is within the readings'
   `max_spacing` of now, and the point is within the forecast's. Otherwise the time between is a gap.
   So a window includes the present minute only if a recent reading allows it.

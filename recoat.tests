@@ -99,6 +99,49 @@ test "a damp reading closes the present window, whatever was forecast" {
   expect plan(primer(), section, 10 * hour).windows == [hours(11, 20)]
 }
 
+// It's dry and 20 C in every reading, and in the forecast from minute 840 on.
+fn plan_with_point_at_660(
+  now: Minute,
+  point: Sample,
+  last_reading: Minute = 600,
+  rules: Rules = primer(),
+) -> Plan {
+  last = Sample { at: last_reading, steel: 20, air: 20, humidity: 50 }
+  readings = dry(0, 11, 20).filter(reading => reading.at < last_reading) + [last]
+  forecast = [point] + dry(14, 20, 20)
+  section = Section {
+    coated_at: 0,
+    readings: Series { samples: readings, max_spacing: hour },
+    forecast: Series { samples: forecast, max_spacing: 3 * hour },
+  }
+
+  plan(rules, section, now)
+}
+
+const wet_at_660 = Sample { at: 660, steel: 10, air: 12, humidity: 95 }
+
+test "a wet forecast point still closes the window once its time has come" {
+  expect plan_with_point_at_660(each(659, 660), wet_at_660).windows == [hours(14, 20)]
+  expect plan_with_point_at_660(690, wet_at_660, last_reading: 659).windows == [hours(14, 20)]
+}
+
+test "a reading overrules what was forecast for its minute or before" {
+  now = each(660, 661)
+  expect plan_with_point_at_660(now, wet_at_660, last_reading: now).windows
+    == [Window { start: now, end: 20 * hour }]
+}
+
+test "a cold or hot forecast point still counts against the coat once its time has come" {
+  now = each(659, 660)
+  rules = paint_with("at 5 C: 12 h to 48 h\nat 20 C: 12 h to 48 h\nat 30 C: 6 h to 24 h")
+  cold = plan_with_point_at_660(now, Sample { ..wet_at_660, steel: 4.9 }, rules: rules)
+  expect cold.earliest == 16 * hour
+
+  // The four hours around the point count double, as does the time past the forecast.
+  hot = plan_with_point_at_660(now, Sample { ..wet_at_660, steel: 30 }, rules: rules)
+  expect hot.latest == 32 * hour
+}
+
 test "sanding is needed from the moment that the maximum wait runs out" {
   expect plan_at(47, dry(0, 100, 15)).windows == [hours(47, 48)]
   late = plan_at(48, dry(0, 100, 15))

@@ -7,8 +7,8 @@ import ./units { Time, end_of_time }
 // The minutes from `start` up to, but not including, `end`. In a gap the conditions are none.
 pub data Stretch { start: Time, end: Time, conditions: Conditions? }
 
-// The samples that count. What was forecast for the past isn't evidence, so it never fills a gap in
-// the readings.
+// The samples that stretches run between. What was forecast for the past isn't among them, so it
+// never fills a gap in the readings.
 pub spec fn evidence(section: Section, now: Int) -> [Sample] {
   section.readings.samples + section.forecast.samples.filter(point => point.at > now)
 }
@@ -23,18 +23,21 @@ pub spec fn describes(stretches: [Stretch], section: Section, now: Int) -> Bool 
     and stretches[samples.size].conditions is none
     and every i in 0..samples.size { stretches[i].end == samples[i].at == stretches[i + 1].start }
     and every i in 1..samples.size {
-      is_worse_end(stretches[i], samples[i - 1], samples[i], section, now)
+      is_stretch_between(stretches[i], samples[i - 1], samples[i], section, now)
     }
 }
 
-// It's a gap if the samples are too far apart, and otherwise has the worse of each measurement.
-pub spec fn is_worse_end(
+// It's a gap if the samples are too far apart. Otherwise it has the worst of each measurement, from
+// those two and from any forecast points that have come due since the last reading.
+pub spec fn is_stretch_between(
   stretch: Stretch,
   a: Sample,
   b: Sample,
   section: Section,
   now: Int,
 ) -> Bool {
+  opaque
+
   is_close = if b.at <= now {
     b.at - a.at <= section.readings.max_spacing
   } else if a.at > now {
@@ -44,11 +47,22 @@ pub spec fn is_worse_end(
   }
 
   known = stretch.conditions else return not is_close
-  is_close
-    and known.coldest_steel == min(a.steel, b.steel)
-    and known.warmest_steel == max(a.steel, b.steel)
-    and known.highest_humidity == max(a.humidity, b.humidity)
-    and known.highest_dew_point == max(a.dew_point(), b.dew_point())
+  come_due = section.forecast.samples.filter(point => a.at < point.at <= now < b.at)
+  is_close and is_worst_of(known, [a, b] + come_due)
+}
+
+pub spec fn is_worst_of(known: Conditions, samples: [Sample]) -> Bool {
+  (every sample in samples { allows_for(known, sample) })
+    and (any sample in samples { sample.steel == known.coldest_steel })
+    and (any sample in samples { sample.steel == known.warmest_steel })
+    and (any sample in samples { sample.humidity == known.highest_humidity })
+    and (any sample in samples { sample.dew_point() == known.highest_dew_point })
+}
+
+pub spec fn allows_for(known: Conditions, sample: Sample) -> Bool {
+  known.coldest_steel <= sample.steel <= known.warmest_steel
+    and sample.humidity <= known.highest_humidity
+    and sample.dew_point() <= known.highest_dew_point
 }
 
 pub spec fn are_in_order(stretches: [Stretch]) -> Bool {
@@ -67,16 +81,13 @@ pub fn stretches(section: Section, now: Time) -> List<Stretch> {
   prove are_sound(samples)
 
   List.filled_by(samples.size + 1, index => {
-    start = if index == 0 { -end_of_time } else { samples[index - 1].at }
-    end = if index == samples.size { end_of_time } else { samples[index].at }
-    is_known = 0 < index < samples.size and is_bridged(section, now, start, end)
-    conditions: Conditions? = if is_known {
-      between(samples[index - 1], samples[index])
-    } else {
-      none
+    if 0 < index < samples.size {
+      return between(samples[index - 1], samples[index], section, now)
     }
 
-    Stretch { start, end, conditions }
+    start = if index == 0 { -end_of_time } else { samples[index - 1].at }
+    end = if index == samples.size { end_of_time } else { samples[index].at }
+    Stretch { start, end, conditions: none }
   })
 }
 
@@ -88,15 +99,51 @@ fn is_bridged(section: Section, now: Time, start: Time, end: Time) -> Bool {
 }
 
 // Nobody knows when the weather changed between two samples, so the worse one stands for it all.
-fn between(before: Sample, after: Sample) -> Conditions {
-  proved require before.is_possible() and after.is_possible()
+// A forecast point that has come due since the last reading is the newest word on the weather. It
+// can't vouch for any, but what it warns of still counts.
+fn between(before: Sample, after: Sample, section: Section, now: Time) -> Stretch {
+  proved require before.is_possible() and after.is_possible() and before.at < after.at
+  proved require section.makes_sense(now)
+  claim result.start == before.at and result.end == after.at
+  claim is_stretch_between(result, before, after, section, now)
 
-  Conditions {
-    coldest_steel: min(before.steel, after.steel),
-    warmest_steel: max(before.steel, after.steel),
-    highest_humidity: max(before.humidity, after.humidity),
-    highest_dew_point: max(before.dew_point(), after.dew_point()),
+  conditions: Conditions? = if not is_bridged(section, now, before.at, after.at) {
+    none
+  } else if before.at <= now < after.at {
+    come_due = section.forecast.samples.filter(point => before.at < point.at <= now)
+    worst_of([before, after] + come_due)
+  } else {
+    worst_of([before, after])
   }
+
+  Stretch { start: before.at, end: after.at, conditions }
+}
+
+fn worst_of(samples: [Sample]) -> Conditions {
+  proved require samples.size > 0 and every sample in samples { sample.is_possible() }
+  claim is_worst_of(result, samples)
+
+  first = samples[0]
+  var worst = Conditions {
+    coldest_steel: first.steel,
+    warmest_steel: first.steel,
+    highest_humidity: first.humidity,
+    highest_dew_point: first.dew_point(),
+  }
+
+  for at in 1..samples.size {
+    invariant is_worst_of(worst, samples[..at])
+
+    sample = samples[at]
+    worst = Conditions {
+      coldest_steel: min(worst.coldest_steel, sample.steel),
+      warmest_steel: max(worst.warmest_steel, sample.steel),
+      highest_humidity: max(worst.highest_humidity, sample.humidity),
+      highest_dew_point: max(worst.highest_dew_point, sample.dew_point()),
+    }
+  }
+
+  worst
 }
 
 // Returns how many of the minutes from `from` up to `until` have conditions that pass a test.

@@ -32,7 +32,7 @@ test "a recent reading joins a forecast that begins soon" {
   expect known_spans([0], 10, [71]) == ""
 }
 
-test "the forecast says nothing about the past or the present minute" {
+test "the forecast never fills a gap in the past or the present minute" {
   expect known_spans([0, 10], 120, [0, 60, 120, 180, 240]) == "0-10 180-240"
 }
 
@@ -46,5 +46,5 @@ test "a stretch has the worse of its two ends" {
     highest_dew_point: 16.7,
   }
 
-  expect between(dawn, noon) == expected and between(noon, dawn) == expected
+  expect worst_of([dawn, noon]) == expected and worst_of([noon, dawn]) == expected
 }

@@ -162,8 +162,8 @@ const forecast_spacing = 6
 
 data World { paint: Paint, coated_at: Int, now: Int, readings: List<Point>, forecast: List<Point> }
 
-// Returns the samples on each side of a minute, unless it's in a gap.
-fn World.around(self, minute: Int) -> (Point, Point)? {
+// Returns the samples that speak for a minute, unless it's in a gap.
+fn World.around(self, minute: Int) -> List<Point>? {
   usable = @readings + @forecast.filter(point => point.at > @now)
   before = try usable.last_where(point => point.at <= minute)
   after = try usable.first_where(point => point.at > minute)
@@ -175,11 +175,18 @@ fn World.around(self, minute: Int) -> (Point, Point)? {
     @now - before.at <= reading_spacing and after.at - @now <= forecast_spacing
   }
 
-  if is_close { (before, after) } else { none }
+  if not is_close { return none }
+
+  var points: List<Point> = [before, after]
+  if @readings.last() == before {
+    points.extend(@forecast.filter(point => before.at < point.at < after.at))
+  }
+
+  points
 }
 
-fn Paint.is_fit(self, a: Point, b: Point) -> Bool {
-  [a.steel, b.steel].all(steel => [a.air, b.air].all(air => {
+fn Paint.is_fit(self, points: [Point]) -> Bool {
+  points.map(point => point.steel).all(steel => points.map(point => point.air).all(air => {
     steel.degrees >= @min_curing
       and air.humidity <= @max_humidity
       and steel.degrees >= air.dew + @margin
@@ -219,23 +226,19 @@ fn World.expect_agreement(self) {
   var cured = Progress {}, aged = Progress {}, cured_percent = 0, gap_minutes = 0, hot_minutes = 0
   var earliest: Int? = none, latest: Int? = none, allowed = List<Int>()
   for minute in @coated_at..max(@coated_at, max(@now, last_sample else @now)) + longest_wait + 1 {
-    ends = @around(minute)
-    warmest: Celsius = if ends is some((a, b)) {
-      max(a.steel.degrees, b.steel.degrees)
-    } else {
-      150
-    }
-
+    known = @around(minute)
+    steels = (known else []).map(point => point.steel.degrees)
+    warmest = steels.max() else 150
     aged.add_minute(@paint.max_wait(warmest))
     if aged.is_overrun() and latest is none { latest = minute }
 
-    if ends is some((a, b)) {
-      if minute >= @now and earliest is not none and latest is none and @paint.is_fit(a, b) {
+    if known is some(points) and steels.min() is some(coldest) {
+      if minute >= @now and earliest is not none and latest is none and @paint.is_fit(points) {
         allowed.push(minute)
       }
 
       if latest is none and warmest > @paint.hottest() { hot_minutes += 1 }
-      cured.add_minute(@paint.min_wait(min(a.steel.degrees, b.steel.degrees)))
+      cured.add_minute(@paint.min_wait(coldest))
     } else if minute < @now {
       gap_minutes += 1
     }
