@@ -5,11 +5,11 @@ must only panic explicitly
 
 import ./src/curing { aged, cured, has_come }
 import ./src/rules { Rules, whole_wait }
-import ./src/section { BadInput, Section }
+import ./src/section { BadInput, Sample, Section }
 import ./src/sheet
 import ./src/timeline { count_minutes }
 import ./src/units { Minute, Time, end_of_time }
-import ./src/windows { Window, covers, fit_windows, is_fit_at }
+import ./src/windows { Window, covers, fit_windows, is_fit_at, fit_by_every_record, suits }
 
 pub type Verdict =
   // There's at least one window, which may begin later than now.
@@ -81,12 +81,27 @@ export fn plan(rules: Rules, section: Section, now: Minute) -> Plan fails BadInp
     every window in result.windows { window.start < window.end }
   }
 
-  // No window touches a reading, or a forecast point, at which the steel is near the dew point.
+  // No window has a minute for which a record on either side is too wet, too humid or too cold.
   claim if succeeds {
-    every sample in timeline.evidence(section, now) {
-      if covers(result.windows, sample.at) {
-        sample.steel >= sample.dew_point() + rules.limits.dew_margin
+    every minute: Int, sample: Sample {
+      if covers(result.windows, minute) and section.speaks_for(sample, minute, now) {
+        suits(rules.limits, sample)
       }
+    }
+  }
+
+  // So none touches a reading at which the steel is near the dew point, nor any such forecast
+  // point, unless there's a reading for that very minute.
+  claim if succeeds {
+    every reading in section.readings.samples {
+      if covers(result.windows, reading.at) { suits(rules.limits, reading) }
+    }
+  }
+
+  claim if succeeds {
+    every point in section.forecast.samples {
+      is_overruled = any reading in section.readings.samples { reading.at == point.at }
+      if covers(result.windows, point.at) { suits(rules.limits, point) or is_overruled }
     }
   }
 
@@ -104,6 +119,21 @@ export fn plan(rules: Rules, section: Section, now: Minute) -> Plan fails BadInp
 
   // Any window has a minute that's before the deadline, so sanding can't be due yet.
   prove if windows.size > 0 { covers(windows, windows[0].start) }
+
+  prove every minute: Int, sample: Sample {
+    if covers(windows, minute) and section.speaks_for(sample, minute, now) {
+      suits(rules.limits, sample)
+    }
+  } by {
+    fit_by_every_record(rules, stretches, section, now, minute, sample)
+  }
+
+  prove every reading in section.readings.samples { section.speaks_for(reading, reading.at, now) }
+  prove every point in section.forecast.samples {
+    if point.at >= now and every reading in section.readings.samples { reading.at != point.at } {
+      section.speaks_for(point, point.at, now)
+    }
+  }
 
   forecast_end = stretches[stretches.size - 1].start
   hottest = rules.hottest_row().steel

@@ -72,6 +72,22 @@ pub spec fn Sample.is_possible(self) -> Bool {
     and 0 < @humidity <= 100
 }
 
+// The sample is one of the section's records, and nothing nearer to the minute takes its place.
+// Only a reading, or a forecast point that's still to come, can take another's place.
+pub spec fn Section.speaks_for(self, sample: Sample, minute: Int, now: Int) -> Bool {
+  is_current = @readings.samples.has(sample)
+    or (@forecast.samples.has(sample)
+      and every reading in @readings.samples { reading.at < sample.at })
+
+  is_current
+    and (every reading in @readings.samples { not is_nearer(reading, sample, minute) })
+    and every point in @forecast.samples { point.at <= now or not is_nearer(point, sample, minute) }
+}
+
+spec fn is_nearer(other: Sample, sample: Sample, minute: Int) -> Bool {
+  sample.at < other.at <= minute or minute < other.at < sample.at
+}
+
 // Fails at the first input that makes no sense.
 pub fn Section.check(self, now: Minute) fails BadInput {
   claim succeeds == @makes_sense(now)

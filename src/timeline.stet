@@ -167,3 +167,24 @@ pub fn count_minutes(
 
   minutes
 }
+
+pub proof fn evidence_is_in_order(section: Section, now: Int) {
+  require section.makes_sense(now)
+  claim are_sound(evidence(section, now))
+}
+
+pub proof fn allows_for_its_records(
+  stretch: Stretch,
+  a: Sample,
+  b: Sample,
+  section: Section,
+  now: Int,
+  sample: Sample,
+) {
+  require section.makes_sense(now) and a.is_possible() and b.is_possible()
+  require is_stretch_between(stretch, a, b, section, now)
+  require sample == a
+    or sample == b
+    or (section.forecast.samples.has(sample) and a.at < sample.at <= now < b.at)
+  claim if stretch.conditions is some(known) { allows_for(known, sample) }
+}

@@ -1,6 +1,7 @@
 // Finds the spans of time whose weather is fit for painting.
 
 import ./rules { Limits, Rules }
+import ./section { Sample, Section }
 import ./timeline { Stretch }
 import ./units { Minute, Time }
 
@@ -23,6 +24,12 @@ pub spec fn is_within(limits: Limits, stretch: Stretch) -> Bool {
     and known.coldest_steel >= limits.min_curing
     and known.highest_humidity <= limits.max_humidity
     and known.coldest_steel >= known.highest_dew_point + limits.dew_margin
+}
+
+pub spec fn suits(limits: Limits, sample: Sample) -> Bool {
+  sample.steel >= limits.min_curing
+    and sample.humidity <= limits.max_humidity
+    and sample.steel >= sample.dew_point() + limits.dew_margin
 }
 
 // Returns the fit weather from `from` up to `until`, in order. No two windows touch.
@@ -65,4 +72,34 @@ pub fn fit_windows(rules: Rules, stretches: [Stretch], from: Time, until: Time) 
 // The steel may be wet in a gap.
 fn is_fit(rules: Rules, stretch: Stretch) -> Bool {
   stretch.conditions is some(conditions) and rules.is_fit_to_paint(conditions)
+}
+
+// If a minute is fit, so is each record that speaks for it.
+pub proof fn fit_by_every_record(
+  rules: Rules,
+  weather: [Stretch],
+  section: Section,
+  now: Int,
+  minute: Int,
+  sample: Sample,
+) {
+  require section.makes_sense(now) and timeline.describes(weather, section, now)
+  require minute >= now and is_fit_at(rules, weather, minute)
+  require section.speaks_for(sample, minute, now)
+  claim suits(rules.limits, sample)
+
+  samples = timeline.evidence(section, now)
+  if weather.find_where(each => each.start <= minute < each.end and is_within(rules.limits, each))
+      is some(at) {
+    a = samples[at - 1]
+    b = samples[at]
+    timeline.evidence_is_in_order(section, now)
+    prove a.at <= sample.at <= b.at
+    prove sample == a
+      or sample == b
+      or (section.forecast.samples.has(sample) and a.at < sample.at <= now < b.at)
+    if weather[at].conditions is some(known) {
+      timeline.allows_for_its_records(weather[at], a, b, section, now, sample)
+    }
+  }
 }
