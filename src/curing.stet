@@ -5,8 +5,8 @@ import ./rules {
   Rules, fastest_aging, gap_is_the_worst_case, hottest_row_cures_fastest, slowest_curing,
   whole_wait,
 }
-import ./timeline { Stretch, are_in_order }
-import ./units { Time }
+import ./timeline { Stretch, are_in_order, conditions_at, cover_all_time }
+import ./units { Time, end_of_time }
 
 // How much of the minimum wait passes between two times, at the least.
 pub spec fn cured(rules: Rules, weather: [Stretch], from: Int, until: Int) -> Int {
@@ -127,5 +127,63 @@ pub proof fn gaps_never_help(
   if full.last() is some(last) {
     gaps_never_help(rules, full[..full.size - 1], patchy[..full.size - 1], from, until)
     if last.conditions is some(known) { gap_is_the_worst_case(rules, known) }
+  }
+}
+
+// Each minute adds what its own weather does, wherever the stretches begin and end.
+proof fn one_more_minute(rules: Rules, weather: [Stretch], from: Int, minute: Int) {
+  require are_in_order(weather) and every each in weather { each.start <= each.end }
+
+  spec is_counted = minute >= from and any each in weather { each.start <= minute < each.end }
+  spec conditions = conditions_at(weather, minute)
+
+  claim cured(rules, weather, from, minute + 1)
+    == cured(rules, weather, from, minute)
+      + if is_counted { slowest_curing(rules, conditions) } else { 0 }
+  claim aged(rules, weather, from, minute + 1)
+    == aged(rules, weather, from, minute)
+      + if is_counted { fastest_aging(rules, conditions) } else { 0 }
+
+  if weather.last() is some(last) {
+    one_more_minute(rules, weather[..weather.size - 1], from, minute)
+  }
+}
+
+proof fn every_minute_is_covered(weather: [Stretch], minute: Int) {
+  require weather.size > 0 and weather[0].start <= minute < weather[weather.size - 1].end
+  require every i in 1..weather.size { weather[i - 1].end == weather[i].start }
+  claim any each in weather { each.start <= minute < each.end }
+
+  if minute < weather[weather.size - 1].start {
+    every_minute_is_covered(weather[..weather.size - 1], minute)
+  }
+}
+
+// The same holds if a gap takes the place of several stretches, as when readings go missing.
+pub proof fn knowing_less_never_helps(
+  rules: Rules,
+  full: [Stretch],
+  patchy: [Stretch],
+  from: Time,
+  until: Int,
+) {
+  require cover_all_time(full) and cover_all_time(patchy)
+  require every each in patchy { each.conditions is none or full.has(each) }
+  claim cured(rules, patchy, from, until) <= cured(rules, full, from, until)
+  claim aged(rules, patchy, from, until) >= aged(rules, full, from, until)
+  decreases until - from
+
+  if until > from {
+    minute = until - 1
+    knowing_less_never_helps(rules, full, patchy, from, minute)
+    one_more_minute(rules, full, from, minute)
+    one_more_minute(rules, patchy, from, minute)
+    if minute < end_of_time { every_minute_is_covered(patchy, minute) }
+    prove conditions_at(patchy, minute) is none
+      or conditions_at(patchy, minute) == conditions_at(full, minute)
+    if conditions_at(full, minute) is some(known) { gap_is_the_worst_case(rules, known) }
+  } else {
+    prove cured(rules, patchy, from, until) == 0
+    prove aged(rules, full, from, until) == 0
   }
 }

@@ -30,7 +30,8 @@ pub data Conditions {
 
 // A compiled data sheet. Its rows go from cold to hot.
 pub type Rules { product: Text, pub readonly limits: Limits, pub readonly rows: List<Row> }
-  where rows.size > 0 and every at in 1..rows.size { may_follow(rows[at - 1], rows[at]) }
+  where rows.size > 0
+  claim every at in 1..@rows.size { may_follow(@rows[at - 1], @rows[at]) }
 
 // Warmer paint never waits longer. That's what makes it safe to round a temperature to a row.
 pub fn may_follow(colder: Row, warmer: Row) -> Bool {

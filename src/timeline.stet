@@ -71,11 +71,28 @@ pub spec fn are_in_order(stretches: [Stretch]) -> Bool {
   }
 }
 
+// Each stretch begins where the one before it ends, from the start of time to the end.
+pub spec fn cover_all_time(stretches: [Stretch]) -> Bool {
+  stretches.size > 0
+    and stretches[0].start == -end_of_time
+    and stretches[stretches.size - 1].end == end_of_time
+    and (every each in stretches { each.start <= each.end })
+    and (every i in 1..stretches.size { stretches[i - 1].end == stretches[i].start })
+    and are_in_order(stretches)
+}
+
+// The weather in one minute, which is none in a gap.
+pub spec fn conditions_at(stretches: [Stretch], minute: Int) -> Conditions? {
+  at = stretches.find_where(each => each.start <= minute < each.end) else return none
+  stretches[at].conditions
+}
+
 // Returns stretches that cover all of time, in order.
 pub fn stretches(section: Section, now: Time) -> List<Stretch> {
   proved require section.makes_sense(now)
   claim describes(result, section, now)
   claim are_in_order(result)
+  claim cover_all_time(result)
 
   samples = section.readings.samples + section.forecast.samples.filter(point => point.at > now)
   prove are_sound(samples)

@@ -314,8 +314,9 @@ test "an outage never offers a minute that the lost readings would have ruled ou
   delay: Small,
   coat: u8,
   outage: u8,
+  choice: PaintChoice,
 ) {
-  full = world_of(quick_paint, past, future, delay, coat)
+  full = world_of(each(quick_paint, paint_of(choice)), past, future, delay, coat)
 
   // The outage is over by now. One that has lasted no longer than the spacing isn't a gap yet.
   from = full.now - reading_spacing - Int(outage) % (full.now + 1)
@@ -324,7 +325,8 @@ test "an outage never offers a minute that the lost readings would have ruled ou
   guessed = World { ..full, readings: kept }.planned()
 
   expect minutes_of(guessed).all(minute => minutes_of(informed).has(minute))
-  expect guessed.latest is some(early) and informed.latest is some(late) and early <= late
+  expect (informed.latest is none) == full.paint.rows.all(row => row.max_wait is none)
+  if informed.latest is some(late) { expect guessed.latest is some(early) and early <= late }
   if guessed.earliest is some(late) { expect informed.earliest is some(early) and early <= late }
 }
 

@@ -1,0 +1,93 @@
+// Shows what's left of a section's weather when some of its readings go missing.
+
+part of proved
+
+// Whatever is still known after an outage was known just the same without it.
+proof fn only_leaves_gaps(
+  patchy: Section,
+  full: Section,
+  now: Int,
+  guessed: [Stretch],
+  informed: [Stretch],
+) {
+  require patchy.makes_sense(now) and full.makes_sense(now) and is_outage(patchy, full, now)
+  require describes(guessed, patchy, now) and describes(informed, full, now)
+  claim every each in guessed { each.conditions is none or informed.has(each) }
+
+  prove every at in 0..guessed.size {
+    if guessed[at].conditions is not none { informed.has(guessed[at]) }
+  } by {
+    stretch_survives(patchy, full, now, guessed, informed, at)
+  }
+}
+
+proof fn stretch_survives(
+  patchy: Section,
+  full: Section,
+  now: Int,
+  guessed: [Stretch],
+  informed: [Stretch],
+  at: Int,
+) {
+  require patchy.makes_sense(now) and full.makes_sense(now) and is_outage(patchy, full, now)
+  require describes(guessed, patchy, now) and describes(informed, full, now)
+  require 0 <= at < guessed.size and guessed[at].conditions is not none
+  claim informed.has(guessed[at])
+
+  kept = evidence(patchy, now)
+  all = evidence(full, now)
+  evidence_is_in_order(patchy, now)
+  evidence_is_in_order(full, now)
+  a = kept[at - 1]
+  b = kept[at]
+  prove all.has(a) and all.has(b)
+  prove every sample in kept { not a.at < sample.at < b.at }
+  prove is_stretch_between(guessed[at], a, b, patchy, now)
+  prove every sample in all { not a.at < sample.at < b.at } by {
+    none_lost_within(patchy, full, now, guessed[at], a, b, sample)
+  }
+
+  if all.find(a) is some(i) and all.find(b) is some(j) {
+    prove i < j
+    prove not a.at < all[i + 1].at < b.at
+    prove j == i + 1
+    prove is_stretch_between(informed[j], a, b, full, now)
+    same_stretch(patchy, full, now, guessed[at], informed[j], a, b)
+  }
+}
+
+proof fn none_lost_within(
+  patchy: Section,
+  full: Section,
+  now: Int,
+  stretch: Stretch,
+  a: Sample,
+  b: Sample,
+  sample: Sample,
+) {
+  require patchy.makes_sense(now) and full.makes_sense(now) and is_outage(patchy, full, now)
+  require evidence(patchy, now).has(a)
+    and evidence(patchy, now).has(b)
+    and evidence(full, now).has(sample)
+  require a.is_possible() and b.is_possible()
+  require is_stretch_between(stretch, a, b, patchy, now) and stretch.conditions is not none
+  claim if a.at < sample.at < b.at { evidence(patchy, now).has(sample) }
+}
+
+proof fn same_stretch(
+  patchy: Section,
+  full: Section,
+  now: Int,
+  guessed: Stretch,
+  informed: Stretch,
+  a: Sample,
+  b: Sample,
+) {
+  require full.makes_sense(now)
+    and lacks_readings_of(patchy, full)
+    and a.is_possible()
+    and b.is_possible()
+  require is_stretch_between(guessed, a, b, patchy, now)
+  require is_stretch_between(informed, a, b, full, now)
+  claim guessed.conditions == informed.conditions
+}

@@ -1,0 +1,77 @@
+// Rules that compare two calls of `plan`. Nothing calls these, and `stet prove` proves them.
+
+part proofs/outages
+
+import ./recoat { plan }
+import ./src/curing { has_come, knowing_less_never_helps }
+import ./src/rules { Rules }
+import ./src/section { Sample, Section }
+import ./src/timeline { Stretch, describes, evidence, evidence_is_in_order, is_stretch_between }
+import ./src/windows { covers }
+
+// The two differ only in that `patchy` may lack some readings.
+pub spec fn lacks_readings_of(patchy: Section, full: Section) -> Bool {
+  patchy.coated_at == full.coated_at
+    and patchy.forecast == full.forecast
+    and patchy.readings.max_spacing == full.readings.max_spacing
+    and every reading in patchy.readings.samples { full.readings.samples.has(reading) }
+}
+
+// No reading at or before this minute is near enough to a later one, or to now, to bridge it.
+pub spec fn leaves_gap_at(section: Section, minute: Int, now: Int) -> Bool {
+  readings = section.readings.samples
+  spacing = section.readings.max_spacing
+  every before in readings {
+    if before.at <= minute {
+      now - before.at > spacing
+        and every after in readings { after.at <= minute or after.at - before.at > spacing }
+    }
+  }
+}
+
+// Any number of readings are missing, and each has left a gap. One that leaves no gap isn't an
+// outage, since the caller has said that its neighbors may speak for it.
+pub spec fn is_outage(patchy: Section, full: Section, now: Int) -> Bool {
+  lacks_readings_of(patchy, full) and every reading in full.readings.samples {
+    patchy.readings.samples.has(reading) or leaves_gap_at(patchy, reading.at, now)
+  }
+}
+
+// For instance, it's an outage if the sensor has been silent for longer than the spacing.
+pub proof fn silence_is_an_outage(patchy: Section, full: Section, now: Int, from: Int, until: Int) {
+  require lacks_readings_of(patchy, full) and from + full.readings.max_spacing <= until <= now
+  require patchy.readings.samples
+    == full.readings.samples.filter(each => not from <= each.at <= until)
+  claim is_outage(patchy, full, now)
+}
+
+// If readings go missing and leave gaps, the coat is ready no sooner and needs sanding no later,
+// and no minute is offered that wouldn't have been.
+pub proof fn lost_readings_never_help(rules: Rules, full: Section, patchy: Section, now: Int) {
+  require full.makes_sense(now) and patchy.makes_sense(now) and is_outage(patchy, full, now)
+
+  claim if plan(rules, full, now) returns informed and plan(rules, patchy, now) returns guessed {
+    (if guessed.earliest is some(late) { has_come(informed.earliest, late) })
+      and (if informed.latest is some(late) { has_come(guessed.latest, late) })
+      and every minute: Int {
+        if covers(guessed.windows, minute) { covers(informed.windows, minute) }
+      }
+  }
+
+  if plan(rules, full, now) returns informed and plan(rules, patchy, now) returns guessed {
+    less = timeline.stretches(patchy, now)
+    more = timeline.stretches(full, now)
+    prove describes(less, patchy, now)
+    prove describes(more, full, now)
+    only_leaves_gaps(patchy, full, now, less, more)
+    if guessed.earliest is some(late) {
+      knowing_less_never_helps(rules, more, less, full.coated_at, late)
+      prove has_come(informed.earliest, late)
+    }
+
+    if informed.latest is some(late) {
+      knowing_less_never_helps(rules, more, less, full.coated_at, late + 1)
+      prove has_come(guessed.latest, late)
+    }
+  }
+}
