@@ -47,3 +47,4 @@ The spec is silent on these. Each has the answer that the library gives today.
 - A humidity of 0% is refused, as the mark of a dead sensor.
 - A sheet's dew point margin has to be above zero, each maximum wait has to be longer than its
   minimum, and no wait may be over 100 years.
+- A wait has at most two decimal places, and has to come to whole minutes.

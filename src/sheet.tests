@@ -1,3 +1,5 @@
+import random
+
 const settings = """
   product: Primer #4
   minimum curing temperature: 5 C
@@ -50,12 +52,16 @@ test fault_on_line_6 {
   "at 150.1 C: 8 h to 3 d"             => some(:bad_temperature)
   "maximum humidity: 0 %"              => some(:bad_humidity)
   "maximum humidity: 100.1 %"          => some(:bad_humidity)
+  "maximum humidity: 85"               => some(:bad_humidity)
+  "maximum humidity: 85.05 %"          => some(:bad_humidity)
+  "dew point margin: 5 F"              => some(:bad_margin)
   "dew point margin: 0 C"              => some(:bad_margin)
   "at 20 C: 8 h"                       => some(:bad_waits)
   "at 20 C: 8 to 30 h"                 => some(:bad_wait)
   "at 20 C: 0 h to 3 d"                => some(:bad_wait)
   "at 20 C: -8 h to 3 d"               => some(:bad_wait)
   "at 20 C: 1.5 min to 3 d"            => some(:bad_wait)
+  "at 20 C: 0.125 d to 3 d"            => some(:bad_wait)
   "at 20 C: unlimited to 3 d"          => some(:bad_wait)
   "at 20 C: 8 h to 36501 d"            => some(:bad_wait)
   "at 20 C: 8 h to 9999999999999999 d" => some(:bad_wait)
@@ -93,5 +99,138 @@ test "any row that's written down is read back" (row: Row) {
     expect with_lines(text) fails BadSheet { line: 5, fault: :max_not_after_min }
   } else {
     expect with_lines(text).rows == [row]
+  }
+}
+
+type Hundredths = Int where 1 <= it <= 3_650_000
+
+test "a wait in any unit is read as its minutes, or refused if they aren't whole" (
+  hundredths: Hundredths,
+) {
+  (unit, minutes) = each(("min", 1), ("h", 60), ("d", 1440))
+  text = "at 20 C: {hundredths / 100}.{(hundredths % 100).zero_pad(2)} {unit} to unlimited"
+  if hundredths * minutes % 100 == 0 {
+    expect with_lines(text).rows[0].min_wait * 100 == hundredths * minutes
+  } else {
+    expect with_lines(text) fails BadSheet { line: 5, fault: :bad_wait }
+  }
+}
+
+fn tenths_text(tenths: Int) -> Text {
+  "{if tenths < 0 { "-" } else { "" }}{tenths.abs() / 10}.{tenths.abs() % 10}"
+}
+
+fn limits_of(min_curing: Int, max_humidity: Int, dew_margin: Int) -> (Int, Int, Int) {
+  limits = compile("""
+    minimum curing temperature: {tenths_text(min_curing)} C
+    maximum humidity: {tenths_text(max_humidity)} %
+    dew point margin: {tenths_text(dew_margin)} C
+    product: Primer
+    at 20 C: 8 h to 3 d
+    """).limits
+
+  (limits.min_curing.units, limits.max_humidity.units, limits.dew_margin.units)
+}
+
+test "every value of each limit is read back, and those past its ends are refused" {
+  for tenths in -1100..=1600 {
+    if -1000 <= tenths <= 1500 {
+      expect limits_of(tenths, 850, 30) == (tenths, 850, 30)
+    } else {
+      expect limits_of(tenths, 850, 30) fails BadSheet { line: 1, fault: :bad_temperature }
+    }
+
+    if 1 <= tenths <= 1000 {
+      expect limits_of(50, tenths, 30) == (50, tenths, 30)
+    } else {
+      expect limits_of(50, tenths, 30) fails BadSheet { line: 2, fault: :bad_humidity }
+    }
+
+    if 1 <= tenths <= 1500 {
+      expect limits_of(50, 850, tenths) == (50, 850, tenths)
+    } else {
+      expect limits_of(50, 850, tenths) fails BadSheet { line: 3, fault: :bad_margin }
+    }
+  }
+}
+
+type Step = Int where 0 <= it <= 500
+
+// How much colder a row is than the one before, and how much longer it waits, in steps of 72
+// minutes, which can be written exactly in each unit.
+data Colder {
+  tenths: Step,
+  min_steps: Step,
+  max_steps: Step?,
+  min_unit: TimeUnit,
+  max_unit: TimeUnit,
+}
+
+fn wait_text(minutes: Int, unit: TimeUnit) -> Text {
+  match unit {
+    :min => "{minutes} min"
+    :h => "{Amount.units(minutes * 100 / 60)} h"
+    :d => "{Amount.units(minutes * 100 / 1440)} d"
+  }
+}
+
+// Returns up to eight rows from cold to hot, each with its line.
+fn written_rows(hottest: Colder, others: [Colder]) -> List<(Row, Text)> {
+  var rows = List<(Row, Text)>(), tenths = 1501, min_wait = 72, slack: Int? = 72
+  for step in [hottest] + others.first_items(7) {
+    tenths -= 1 + step.tenths % 300
+    min_wait += 72 * step.min_steps
+    slack = if slack is some(minutes) and step.max_steps is some(more) {
+      minutes + 72 * more
+    } else {
+      none
+    }
+
+    row = Row {
+      steel: Temperature.of(Celsius.units(tenths)) else panic("that's in range"),
+      min_wait,
+      max_wait: slack.map(minutes => Wait.of(min_wait + minutes) else panic("that's in range")),
+    }
+
+    longest = if row.max_wait is some(wait) { wait_text(wait, step.max_unit) } else { "unlimited" }
+    line = "at {tenths_text(tenths)} C: {wait_text(min_wait, step.min_unit)} to {longest}"
+    rows.insert(0, (row, line))
+  }
+
+  rows
+}
+
+test "a whole sheet is read back, whatever its units and the order of its lines" (
+  limits: Limits,
+  hottest: Colder,
+  others: [Colder],
+  seed: Int,
+) {
+  rows = written_rows(hottest, others)
+  var lines = rows.map(((_, line)) => line) + [
+    "product: Primer: grey",
+    "minimum curing temperature: {limits.min_curing} C",
+    "maximum humidity: {limits.max_humidity} %",
+    "dew point margin: {limits.dew_margin} C",
+    "# at 150 C: 1 min to 2 min",
+    "",
+  ]
+
+  var rng = random.new(seed)
+  rng.shuffle(edit lines)
+  rules = compile(lines.join("\n"))
+  expect rules.product_name() == "Primer: grey" and rules.limits == limits
+  expect rules.rows == rows.map(((row, _)) => row)
+
+  // Any line that says something is refused if it's given twice, at the later one.
+  for at, line in lines {
+    if line.is_empty() or line.starts_with("#") { continue }
+
+    _ = compile(([line] + lines).join("\n")) catch bad {
+      expect bad == BadSheet { line: at + 2, fault: :repeated }
+      continue
+    }
+
+    expect false
   }
 }
