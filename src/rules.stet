@@ -35,10 +35,17 @@ pub type Rules { product: Text, pub readonly limits: Limits, pub readonly rows: 
 
 // Warmer paint never waits longer. That's what makes it safe to round a temperature to a row.
 pub fn may_follow(colder: Row, warmer: Row) -> Bool {
+  claim result == (colder.steel < warmer.steel and not waits_longer(warmer, colder))
+
   colder.steel < warmer.steel and warmer.min_wait <= colder.min_wait and match colder.max_wait {
     none => true
     some(longest) => warmer.max_wait is some(wait) and wait <= longest
   }
+}
+
+pub spec fn waits_longer(row: Row, other: Row) -> Bool {
+  row.min_wait > other.min_wait
+    or (other.max_wait is some(longest) and (row.max_wait else (longest + 1)) > longest)
 }
 
 pub fn Rules.new(take product: Text, limits: Limits, take rows: List<Row>) -> Rules {

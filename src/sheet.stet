@@ -1,6 +1,6 @@
 // Compiles the text of a data sheet into rules. README.md describes the format.
 
-import ./rules { Limits, Margin, Row, Rules, Wait, may_follow }
+import ./rules { Limits, Margin, Row, Rules, Wait, may_follow, waits_longer }
 import ./units { Celsius, Humidity, Percent, Temperature }
 
 pub table SheetFault | message: Str {
@@ -33,21 +33,41 @@ export fn BadSheet.message(self) -> Str { @fault.message }
 
 // Compiles a data sheet. The rules keep no pointer to its text.
 export fn compile(sheet: [u8]) -> Rules fails BadSheet {
+  spec lines = (sheet.strip_prefix(byte_order_mark) else sheet).parts('\n')
+  spec entries = lines.map(entry_of)
+
+  // The rules have all that the lines say, and nothing else.
+  claim if succeeds { say_just(entries, result) }
+
+  // Every row leaves some time for painting.
+  claim if succeeds {
+    every row in result.rows { leaves_time(row) }
+  }
+
+  // A sheet is refused only for a fault that it has, at the line that has it.
+  claim if fails bad { has_fault(entries, bad) }
+
   var draft = Draft {}, line = 0
   for bytes in (sheet.strip_prefix(byte_order_mark) else sheet).split('\n') {
+    invariant 0 <= line <= lines.size and _rest.remaining() == lines[line..]
+    invariant draft.entries == entries[..line]
+
     line += 1
-    draft.read(bytes, line) catch fault { fail BadSheet { line, fault } }
+    draft.add(entry_of(bytes), line) catch fault { fail BadSheet { line, fault } }
   }
 
-  product = draft.product else fail missing(:no_product)
-  limits = Limits {
-    min_curing: draft.min_curing else fail missing(:no_min_curing),
-    max_humidity: draft.max_humidity else fail missing(:no_max_humidity),
-    dew_margin: draft.dew_margin else fail missing(:no_dew_margin),
-  }
-
-  Rules(product, limits, from_cold_to_hot(draft.rows))
+  draft.finish()
 }
+
+// What one line says.
+type Entry =
+  | nothing
+  | product(Text)
+  | min_curing(Temperature)
+  | max_humidity(Humidity)
+  | dew_margin(Margin)
+  | row(Row)
+  | unreadable(SheetFault)
 
 const byte_order_mark: [u8; 3] = [0xef, 0xbb, 0xbf]
 
@@ -62,27 +82,47 @@ type Draft {
   max_humidity: Humidity? = none,
   dew_margin: Margin? = none,
   rows: List<NumberedRow> = [],
+  entries: ProofOnly<List<Entry>> = proof_only([]),
 }
+  claim @holds(@entries)
 
-fn Draft.read(edit self, bytes: [u8], line: Int) {
-  text = bytes.trim().utf8() else fail SheetFault.not_utf8
-  if text.is_empty() or text.starts_with("#") { return }
+fn Draft.add(edit self, entry: Entry, line: Int) fails SheetFault {
+  proved require line == @entries.size + 1
+  claim if succeeds { @entries == old @entries + [entry] }
+  claim if fails fault {
+    entry == :unreadable(fault)
+      or (fault is :repeated and any earlier in old @entries { repeats(earlier, entry) })
+  }
 
-  (label, some(rest)) = text.cut(':') else fail SheetFault.unknown_line
-  key = label.trim().lower_ascii()
-  value = rest.trim()
-  match key {
-    "product" => set_once(edit @product, read_product(value))
-    "minimum curing temperature" => set_once(edit @min_curing, read_temperature(value))
-    "maximum humidity" => set_once(edit @max_humidity, read_humidity(value))
-    "dew point margin" => set_once(edit @dew_margin, read_margin(value))
-    else => {
-      steel = key.strip_prefix("at ") else fail SheetFault.unknown_line
-      row = read_row(steel, value)
+  match entry {
+    :nothing => {}
+    :product(name) => set_once(edit @product, name)
+    :min_curing(steel) => set_once(edit @min_curing, steel)
+    :max_humidity(humidity) => set_once(edit @max_humidity, humidity)
+    :dew_margin(margin) => set_once(edit @dew_margin, margin)
+    :row(row) => {
       if @rows.any(earlier => earlier.row.steel == row.steel) { fail SheetFault.repeated }
       @rows.push(NumberedRow { row, line })
     }
+    :unreadable(fault) => fail fault
   }
+
+  @entries = proof_only(@entries + [entry])
+}
+
+fn Draft.finish(self) -> Rules fails BadSheet {
+  claim if succeeds { say_just(@entries, result) }
+  claim if fails bad { has_fault(@entries, bad) }
+
+  product = @product else fail missing(:no_product)
+  limits = Limits {
+    min_curing: @min_curing else fail missing(:no_min_curing),
+    max_humidity: @max_humidity else fail missing(:no_max_humidity),
+    dew_margin: @dew_margin else fail missing(:no_dew_margin),
+  }
+
+  if @rows.is_empty() { fail missing(:no_rows) }
+  Rules(product, limits, from_cold_to_hot(@rows))
 }
 
 fn set_once<T: Owned>(edit setting: T?, take value: T) {
@@ -90,19 +130,57 @@ fn set_once<T: Owned>(edit setting: T?, take value: T) {
   setting = value
 }
 
-fn from_cold_to_hot(numbered: [NumberedRow]) -> List<Row> {
-  if numbered.is_empty() { fail missing(:no_rows) }
-
-  var rows = List<Row>()
-  for next in numbered.sorted_by(each => each.row.steel) {
-    if rows.last() is some(colder) and not may_follow(colder, next.row) {
-      fail BadSheet { line: next.line, fault: :slower_when_warmer }
-    }
-
-    rows.push(next.row)
+fn from_cold_to_hot(numbered: [NumberedRow]) -> List<Row> fails BadSheet {
+  proved require have_own_temperatures(numbered)
+  claim if succeeds {
+    result.size == numbered.size
+      and (every at in 1..result.size { may_follow(result[at - 1], result[at]) })
+      and (every each in numbered { result.has(each.row) })
+      and every row in result {
+        any each in numbered { each.row == row }
+      }
   }
 
-  rows
+  claim if fails bad {
+    bad.fault is :slower_when_warmer and any warmer in numbered {
+      warmer.line == bad.line and any colder in numbered {
+        colder.row.steel < warmer.row.steel and waits_longer(warmer.row, colder.row)
+      }
+    }
+  }
+
+  sorted = numbered.sorted_by(each => each.row.steel)
+  prove have_own_temperatures(sorted)
+  for at in 1..sorted.size {
+    if not may_follow(sorted[at - 1].row, sorted[at].row) {
+      fail BadSheet { line: sorted[at].line, fault: :slower_when_warmer }
+    }
+  }
+
+  sorted.map(each => each.row)
+}
+
+fn entry_of(bytes: [u8]) -> Entry {
+  read_line(bytes) catch fault { :unreadable(fault) }
+}
+
+fn read_line(bytes: [u8]) -> Entry {
+  text = bytes.trim().utf8() else fail SheetFault.not_utf8
+  if text.is_empty() or text.starts_with("#") { return :nothing }
+
+  (label, some(rest)) = text.cut(':') else fail SheetFault.unknown_line
+  key = label.trim().lower_ascii()
+  value = rest.trim()
+  match key {
+    "product" => :product(read_product(value))
+    "minimum curing temperature" => :min_curing(read_temperature(value))
+    "maximum humidity" => :max_humidity(read_humidity(value))
+    "dew point margin" => :dew_margin(read_margin(value))
+    else => {
+      steel = key.strip_prefix("at ") else fail SheetFault.unknown_line
+      :row(read_row(steel, value))
+    }
+  }
 }
 
 fn read_row(steel_text: Str, waits: Str) -> Row {
@@ -165,3 +243,102 @@ fn parse_wait(text: Str) -> Wait? {
 }
 
 fn number_before(unit: Str, text: Str) -> Str? { (try text.trim().strip_suffix(unit)).trim() }
+
+// The rest of this file defines the terms of the claims above.
+
+spec fn say_just(entries: [Entry], rules: Rules) -> Bool {
+  (every entry in entries { is_kept(entry, rules) })
+    and (every row in rules.rows { entries.has(:row(row)) })
+    and (any entry in entries { entry is :product(_) })
+    and entries.has(:min_curing(rules.limits.min_curing))
+    and entries.has(:max_humidity(rules.limits.max_humidity))
+    and entries.has(:dew_margin(rules.limits.dew_margin))
+    and has_no_repeats(entries)
+}
+
+spec fn is_kept(entry: Entry, rules: Rules) -> Bool {
+  match entry {
+    :nothing => true
+    :product(name) => rules.product_name() == name
+    :min_curing(steel) => rules.limits.min_curing == steel
+    :max_humidity(humidity) => rules.limits.max_humidity == humidity
+    :dew_margin(margin) => rules.limits.dew_margin == margin
+    :row(row) => rules.rows.has(row)
+    :unreadable(_) => false
+  }
+}
+
+spec fn leaves_time(row: Row) -> Bool {
+  if row.max_wait is some(wait) { wait > row.min_wait }
+}
+
+spec fn has_no_repeats(entries: [Entry]) -> Bool {
+  every j in 0..entries.size {
+    every i in 0..j { not repeats(entries[i], entries[j]) }
+  }
+}
+
+spec fn repeats(earlier: Entry, later: Entry) -> Bool {
+  match earlier {
+    :product(_) => later is :product(_)
+    :min_curing(_) => later is :min_curing(_)
+    :max_humidity(_) => later is :max_humidity(_)
+    :dew_margin(_) => later is :dew_margin(_)
+    :row(first) => later is :row(second) and first.steel == second.steel
+    :nothing | :unreadable(_) => false
+  }
+}
+
+// Line 0 stands for something that no line gives.
+spec fn has_fault(entries: [Entry], bad: BadSheet) -> Bool {
+  if bad.line == 0 {
+    return every entry in entries {
+      match bad.fault {
+        :no_product => entry is not :product(_)
+        :no_min_curing => entry is not :min_curing(_)
+        :no_max_humidity => entry is not :max_humidity(_)
+        :no_dew_margin => entry is not :dew_margin(_)
+        :no_rows => entry is not :row(_)
+        else => false
+      }
+    }
+  }
+
+  entry = entries.get(bad.line - 1) else return false
+  entry == :unreadable(bad.fault)
+    or (bad.fault is :repeated
+      and any earlier in entries[..bad.line - 1] { repeats(earlier, entry) })
+    or (bad.fault is :slower_when_warmer and entry is :row(row) and any other in entries {
+      other is :row(colder) and colder.steel < row.steel and waits_longer(row, colder)
+    })
+}
+
+// The draft has all that the entries say and nothing else, and knows the line of each row.
+spec fn Draft.holds(self, entries: [Entry]) -> Bool {
+  has_no_repeats(entries)
+    and (every entry in entries {
+      match entry {
+        :nothing => true
+        :product(name) => @product == name
+        :min_curing(steel) => @min_curing == steel
+        :max_humidity(humidity) => @max_humidity == humidity
+        :dew_margin(margin) => @dew_margin == margin
+        :row(row) => any each in @rows { each.row == row }
+        :unreadable(_) => false
+      }
+    })
+    and (if @product is some(name) { entries.has(:product(name)) })
+    and (if @min_curing is some(steel) { entries.has(:min_curing(steel)) })
+    and (if @max_humidity is some(humidity) { entries.has(:max_humidity(humidity)) })
+    and (if @dew_margin is some(margin) { entries.has(:dew_margin(margin)) })
+    and (every each in @rows {
+      1 <= each.line <= entries.size and entries[each.line - 1] == :row(each.row)
+    })
+    and have_own_temperatures(@rows)
+}
+
+spec fn have_own_temperatures(rows: [NumberedRow]) -> Bool {
+  every j in 0..rows.size {
+    every i in 0..j { rows[i].row.steel != rows[j].row.steel }
+  }
+}
