@@ -48,6 +48,7 @@ pub data Plan {
 // Works out when a section may have its next coat. The plan keeps no pointer to the arguments.
 export fn plan(rules: Rules, section: Section, now: Minute) -> Plan fails BadInput {
   claim succeeds == section.makes_sense(now)
+  claim if fails bad { section.has_fault(bad, now) }
 
   // The earliest and latest times are just when the two waits are used up.
   claim if succeeds {

@@ -72,6 +72,32 @@ pub spec fn Sample.is_possible(self) -> Bool {
     and 0 < @humidity <= 100
 }
 
+// The input that's named really has that fault.
+pub spec fn Section.has_fault(self, bad: BadInput, now: Int) -> Bool {
+  match bad.input {
+    :now => bad.fault is :bad_time and now.abs() > end_of_time
+    :coated_at => bad.fault is :bad_time and @coated_at.abs() > end_of_time
+    :readings => bad.fault is :bad_spacing and @readings.max_spacing < 1
+    :forecast => bad.fault is :bad_spacing and @forecast.max_spacing < 1
+    :reading(index) => has_fault_at(@readings.samples, index, bad.fault)
+      or (bad.fault is :in_the_future
+        and @readings.samples.get(index) is some(reading)
+        and reading.at > now)
+    :forecast_point(index) => has_fault_at(@forecast.samples, index, bad.fault)
+  }
+}
+
+spec fn has_fault_at(samples: [Sample], index: Int, fault: InputFault) -> Bool {
+  sample = samples.get(index) else return false
+  match fault {
+    :bad_time => sample.at.abs() > end_of_time
+    :bad_temperature => not (-100 <= sample.steel <= 150 and -100 <= sample.air <= 150)
+    :bad_humidity => not 0 < sample.humidity <= 100
+    :out_of_order => index > 0 and sample.at <= samples[index - 1].at
+    :bad_spacing | :in_the_future => false
+  }
+}
+
 // The sample is one of the section's records, and nothing nearer to the minute takes its place.
 // Only a reading, or a forecast point that's still to come, can take another's place.
 pub spec fn Section.speaks_for(self, sample: Sample, minute: Int, now: Int) -> Bool {
@@ -91,6 +117,7 @@ spec fn is_nearer(other: Sample, sample: Sample, minute: Int) -> Bool {
 // Fails at the first input that makes no sense.
 pub fn Section.check(self, now: Minute) fails BadInput {
   claim succeeds == @makes_sense(now)
+  claim if fails bad { @has_fault(bad, now) }
 
   if not is_time(now) { fail BadInput { input: :now, fault: :bad_time } }
   if not is_time(@coated_at) { fail BadInput { input: :coated_at, fault: :bad_time } }
@@ -112,6 +139,7 @@ pub fn Section.check(self, now: Minute) fails BadInput {
 
 fn first_fault(samples: [Sample]) -> (Size, InputFault)? {
   claim (result is none) == are_sound(samples)
+  claim if result is some((index, fault)) { has_fault_at(samples, index, fault) }
 
   for index, sample in samples {
     if sample.fault() is some(fault) { return (index, fault) }
