@@ -1,13 +1,29 @@
-// Rules that compare two calls of `plan`. Nothing calls these, and `stet prove` proves them.
+// Rules about `plan` that follow from its claims. Nothing calls them, but `stet prove` proves them.
 
 part proofs/outages
 
 import ./recoat { plan }
-import ./src/curing { has_come, knowing_less_never_helps }
+import ./src/curing { has_come, knowing_less_never_helps, progress_keeps_to_the_sheet }
 import ./src/rules { Rules }
 import ./src/section { Sample, Section }
 import ./src/timeline { Stretch, describes, evidence, evidence_is_in_order, is_stretch_between }
 import ./src/windows { covers }
+
+// Whatever the weather, no window begins before the shortest wait on the sheet is over, or lasts
+// past the longest. This is in plain minutes, so it doesn't depend on how progress is counted.
+pub proof fn windows_keep_to_the_sheet(rules: Rules, section: Section, now: Int, minute: Int) {
+  require section.makes_sense(now)
+  claim if plan(rules, section, now) returns found and covers(found.windows, minute) {
+    minute >= section.coated_at + rules.rows[rules.rows.size - 1].min_wait
+      and if rules.rows[0].max_wait is some(longest) { minute < section.coated_at + longest }
+  }
+
+  if plan(rules, section, now) returns found and covers(found.windows, minute) {
+    weather = timeline.stretches(section, now)
+    progress_keeps_to_the_sheet(rules, weather, section.coated_at, minute)
+    progress_keeps_to_the_sheet(rules, weather, section.coated_at, minute + 1)
+  }
+}
 
 // The two differ only in that `patchy` may lack some readings.
 pub spec fn lacks_readings_of(patchy: Section, full: Section) -> Bool {

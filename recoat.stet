@@ -82,6 +82,10 @@ export fn plan(rules: Rules, section: Section, now: Minute) -> Plan fails BadInp
     every window in result.windows { window.start < window.end }
   }
 
+  claim if succeeds {
+    every i in 1..result.windows.size { result.windows[i - 1].end < result.windows[i].start }
+  }
+
   // No window has a minute for which a record on either side is too wet, too humid or too cold.
   claim if succeeds {
     every minute: Int, sample: Sample {

@@ -2,8 +2,8 @@
 
 import ./progress { Run, total }
 import ./rules {
-  Rules, fastest_aging, gap_is_the_worst_case, hottest_row_cures_fastest, slowest_curing,
-  whole_wait,
+  Rules, coldest_row_ages_slowest, fastest_aging, gap_is_the_worst_case, hottest_row_cures_fastest,
+  slowest_curing, whole_wait,
 }
 import ./timeline { Stretch, are_in_order, conditions_at, cover_all_time }
 import ./units { Time, end_of_time }
@@ -185,5 +185,29 @@ pub proof fn knowing_less_never_helps(
   } else {
     prove cured(rules, patchy, from, until) == 0
     prove aged(rules, full, from, until) == 0
+  }
+}
+
+// No weather cures a coat faster than the hottest row, or ages it more slowly than the coldest.
+pub proof fn progress_keeps_to_the_sheet(rules: Rules, weather: [Stretch], from: Time, until: Int) {
+  require cover_all_time(weather) and until <= end_of_time
+  claim cured(rules, weather, from, until) * rules.rows[rules.rows.size - 1].min_wait
+    <= max(0, until - from) * whole_wait
+  claim if rules.rows[0].max_wait is some(longest) {
+    aged(rules, weather, from, until) * longest >= (until - from) * whole_wait
+  }
+
+  decreases until - from
+
+  if until > from {
+    minute = until - 1
+    progress_keeps_to_the_sheet(rules, weather, from, minute)
+    one_more_minute(rules, weather, from, minute)
+    every_minute_is_covered(weather, minute)
+    hottest_row_cures_fastest(rules, conditions_at(weather, minute))
+    coldest_row_ages_slowest(rules, conditions_at(weather, minute))
+  } else {
+    prove cured(rules, weather, from, until) == 0
+    prove aged(rules, weather, from, until) == 0
   }
 }

@@ -149,6 +149,14 @@ pub proof fn hottest_row_cures_fastest(rules: Rules, conditions: Conditions?) {
   rows_are_ordered(rules.rows)
 }
 
+pub proof fn coldest_row_ages_slowest(rules: Rules, conditions: Conditions?) {
+  claim if rules.rows[0].max_wait is some(longest) {
+    fastest_aging(rules, conditions) * longest >= whole_wait
+  }
+
+  rows_are_ordered(rules.rows)
+}
+
 proof fn rows_are_ordered(rows: [Row]) {
   require every at in 1..rows.size { may_follow(rows[at - 1], rows[at]) }
   claim every j in 0..rows.size {
