@@ -77,8 +77,6 @@ pub proof fn lost_readings_never_help(rules: Rules, full: Section, patchy: Secti
   if plan(rules, full, now) returns informed and plan(rules, patchy, now) returns guessed {
     less = timeline.stretches(patchy, now)
     more = timeline.stretches(full, now)
-    prove describes(less, patchy, now)
-    prove describes(more, full, now)
     only_leaves_gaps(patchy, full, now, less, more)
     if guessed.earliest is some(late) {
       knowing_less_never_helps(rules, more, less, full.coated_at, late)

@@ -125,6 +125,7 @@ export fn plan(rules: Rules, section: Section, now: Minute) -> Plan fails BadInp
   // Any window has a minute that's before the deadline, so sanding can't be due yet.
   prove if windows.size > 0 { covers(windows, windows[0].start) }
 
+  // A minute's stretch allows for every record that speaks for it.
   prove every minute: Int, sample: Sample {
     if covers(windows, minute) and section.speaks_for(sample, minute, now) {
       suits(rules.limits, sample)

@@ -37,21 +37,19 @@ proof fn stretch_survives(
   kept = evidence(patchy, now)
   all = evidence(full, now)
   evidence_is_in_order(patchy, now)
-  evidence_is_in_order(full, now)
   a = kept[at - 1]
   b = kept[at]
   prove all.has(a) and all.has(b)
-  prove every sample in kept { not a.at < sample.at < b.at }
-  prove is_stretch_between(guessed[at], a, b, patchy, now)
+
+  // A reading that was lost between them would have made this stretch a gap.
   prove every sample in all { not a.at < sample.at < b.at } by {
     none_lost_within(patchy, full, now, guessed[at], a, b, sample)
   }
 
+  // So they're neighbors in the full records too.
   if all.find(a) is some(i) and all.find(b) is some(j) {
-    prove i < j
     prove not a.at < all[i + 1].at < b.at
     prove j == i + 1
-    prove is_stretch_between(informed[j], a, b, full, now)
     same_stretch(patchy, full, now, guessed[at], informed[j], a, b)
   }
 }

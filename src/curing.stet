@@ -183,6 +183,7 @@ pub proof fn knowing_less_never_helps(
       or conditions_at(patchy, minute) == conditions_at(full, minute)
     if conditions_at(full, minute) is some(known) { gap_is_the_worst_case(rules, known) }
   } else {
+    // No time has passed.
     prove cured(rules, patchy, from, until) == 0
     prove aged(rules, full, from, until) == 0
   }
@@ -206,8 +207,5 @@ pub proof fn progress_keeps_to_the_sheet(rules: Rules, weather: [Stretch], from:
     every_minute_is_covered(weather, minute)
     hottest_row_cures_fastest(rules, conditions_at(weather, minute))
     coldest_row_ages_slowest(rules, conditions_at(weather, minute))
-  } else {
-    prove cured(rules, weather, from, until) == 0
-    prove aged(rules, weather, from, until) == 0
   }
 }

@@ -140,6 +140,7 @@ pub proof fn gap_is_the_worst_case(rules: Rules, known: Conditions) {
   claim slowest_curing(rules, none) <= slowest_curing(rules, known)
   claim fastest_aging(rules, none) >= fastest_aging(rules, known)
 
+  // A gap ages as the hottest row, and no row waits less.
   rows_are_ordered(rules.rows)
 }
 
@@ -153,8 +154,6 @@ pub proof fn coldest_row_ages_slowest(rules: Rules, conditions: Conditions?) {
   claim if rules.rows[0].max_wait is some(longest) {
     fastest_aging(rules, conditions) * longest >= whole_wait
   }
-
-  rows_are_ordered(rules.rows)
 }
 
 proof fn rows_are_ordered(rows: [Row]) {

@@ -150,7 +150,6 @@ fn from_cold_to_hot(numbered: [NumberedRow]) -> List<Row> fails BadSheet {
   }
 
   sorted = numbered.sorted_by(each => each.row.steel)
-  prove have_own_temperatures(sorted)
   for at in 1..sorted.size {
     if not may_follow(sorted[at - 1].row, sorted[at].row) {
       fail BadSheet { line: sorted[at].line, fault: :slower_when_warmer }

@@ -149,6 +149,7 @@ fn worst_of(samples: [Sample]) -> Conditions {
   }
 
   for at in 1..samples.size {
+    // It's the worst of the samples so far.
     invariant is_worst_of(worst, samples[..at])
 
     sample = samples[at]
@@ -188,20 +189,4 @@ pub fn count_minutes(
 pub proof fn evidence_is_in_order(section: Section, now: Int) {
   require section.makes_sense(now)
   claim are_sound(evidence(section, now))
-}
-
-pub proof fn allows_for_its_records(
-  stretch: Stretch,
-  a: Sample,
-  b: Sample,
-  section: Section,
-  now: Int,
-  sample: Sample,
-) {
-  require section.makes_sense(now) and a.is_possible() and b.is_possible()
-  require is_stretch_between(stretch, a, b, section, now)
-  require sample == a
-    or sample == b
-    or (section.forecast.samples.has(sample) and a.at < sample.at <= now < b.at)
-  claim if stretch.conditions is some(known) { allows_for(known, sample) }
 }

@@ -94,12 +94,11 @@ pub proof fn fit_by_every_record(
     a = samples[at - 1]
     b = samples[at]
     timeline.evidence_is_in_order(section, now)
+
+    // The record is one of those that the minute's stretch takes the worst of.
     prove a.at <= sample.at <= b.at
     prove sample == a
       or sample == b
       or (section.forecast.samples.has(sample) and a.at < sample.at <= now < b.at)
-    if weather[at].conditions is some(known) {
-      timeline.allows_for_its_records(weather[at], a, b, section, now, sample)
-    }
   }
 }
