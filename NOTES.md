@@ -15,6 +15,9 @@ The spec is silent on these. Each has the answer that the library gives today.
    when the next coat may go on.
 6. **Which is believed, if a reading and a forecast point are for the same minute?** The reading,
    even if it's the drier one. A reading overrules all that was forecast for its minute or before.
+7. **Should the margin be kept from the frost point, below freezing?** It's kept from the dew point
+   over water. Frost forms about 1 C above that at -10 C and 2 C above it at -20 C, so a sheet for
+   freezing steel needs a margin that allows for it.
 
 ## Rules that must always hold
 1. I'm never told to paint before the last coat has had its minimum wait.
@@ -41,6 +44,8 @@ The spec is silent on these. Each has the answer that the library gives today.
 - The last reading is joined to the first forecast point if the reading is within the readings'
   `max_spacing` of now, and the point is within the forecast's. Otherwise the time between is a gap.
   So a window includes the present minute only if a recent reading allows it.
+- A reading that's missing leaves no gap if its neighbors are within `max_spacing`. They then speak
+  for that time, even if the missing one was worse.
 - A wait of up to 36 whole minutes, hours or days is counted exactly, as are most round ones. Others,
   such as 37 h, are rounded to the safe side, which costs at most a minute of curing or aging.
 - A coat may be planned for the future. Weather from before it counts for nothing.

@@ -86,32 +86,57 @@ That prints `Paint from minute 120 to 180.`
 
 - Samples that are more than `max_spacing` minutes apart leave a *gap*. Between closer ones, the
   worse of the two stands for the whole time.
+- Keep passing a forecast point after its time has come. It can't fill a gap, but what it warns of
+  counts until there's a reading for that minute or a later one.
 - A sample that's impossible or out of order is refused by its index. Leave it out and call again.
 - `plan` keeps no state, so pass all the readings since the last coat. A million samples take about
   0.2 s and 110 MB. Threads may share one set of rules.
 
 ## What's proved
+### Plans
 These hold for any compiled sheet and any records, taking the dew point as the library works it out.
+The claims are on `plan` in recoat.stet, in proved.stet, and in src/curing.stet and src/rules.stet.
 - A minute is in a window just when it isn't in the past, the minimum wait is over, the maximum
   hasn't run out, and the weather is known and within the sheet's limits. So no window has a minute
-  of a gap, or one between neighboring samples of which either is too near the dew point.
+  of a gap. Windows are in order, and no two touch.
+- No window has a minute for which the nearest record on either side is too near the dew point, too
+  humid or too cold. Until the next forecast point, that includes the last reading and each point
+  that has come due since. A point is left out only if there's a reading for its minute or later.
 - The earliest and latest times are the minutes at which the waits are used up. The verdict is
   `sand_first` just when the latest has come, and `paint` just when there's a window.
+- Whatever the weather, no window begins before the shortest wait on the sheet is over, or lasts
+  past the longest.
 - Time below the minimum curing temperature, or in a gap, adds nothing toward readiness. No coat is
   ready before it has been warm for the shortest wait on its sheet.
 - A coat never cures faster than the warmest row that its steel stayed at or above, and never ages
-  more slowly than a row that its steel reached. Turning known weather into a gap never makes it
-  ready sooner or puts off sanding.
+  more slowly than a row that its steel reached.
+- If readings go missing from a call to `plan`, and each leaves a gap in the readings, the coat is
+  ready no sooner, needs sanding no later, and gets no minute that it wouldn't have had. This
+  doesn't hold for a missing reading whose neighbors are within `max_spacing`, since that leaves no
+  gap. Nor does it cover forecast points that go missing.
 - A plan is refused just when a number is out of range, samples are out of order, or a reading is
-  later than now.
-- No input causes an overflow or an index out of range in the library's own code.
+  later than now. The input that a refusal names has the fault that it gives.
+
+### Sheets
+These take each line as the library reads it. The claims are on `compile` in src/sheet.stet.
+- The rules have every row and setting that a line gives, and no others. Their rows go from cold to
+  hot, none waits longer than a colder one, and each maximum wait is longer than its minimum.
+- A sheet is refused just when a line can't be read, a setting or a row's temperature is given
+  twice, a row waits longer than a colder one, or something that's required is missing. The line
+  that a refusal names has the fault that it gives.
+
+No input causes an overflow or an index out of range in the library's own code.
 
 ## What's only tested
-- Reading a sheet's text, and which line or sample a refusal names.
+- Reading one line of a sheet: its words, numbers and units, and whether it can be read at all.
+  Tests read back every value of each limit, and generated sheets in each unit and in any order.
 - The dew point, which comes from the Magnus formula and is rounded up to a tenth. Its range is
-  checked on every call, and a test tries every temperature and humidity that's accepted.
-- `gap_minutes`, `hot_minutes`, `cured_percent` below 100, and the choice between `no_window_yet` and
-  `will_need_sanding`. Whole plans are compared with a model that goes a minute at a time.
+  checked on every call. Tests try every temperature and humidity that's accepted against that
+  formula run backward, and against the Hyland-Wexler equation. By the latter it's never over 0.1 C
+  too low. In air from -30 C to 50 C at 20% or more, it's never over 0.2 C too high.
+- `gap_minutes`, `hot_minutes`, `cured_percent`, the choice between `no_window_yet` and
+  `will_need_sanding`, and how little a rounded wait loses. Whole plans are compared with a model
+  that goes a minute at a time, on generated sheets and weather.
 - The C interface and the small caller, by test/hosts.sh.
 
 A sensor that's stuck at a plausible value isn't detected. Running out of memory ends the process,
