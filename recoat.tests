@@ -125,6 +125,21 @@ test "a wet forecast point still closes the window once its time has come" {
   expect plan_with_point_at_660(690, wet_at_660, last_reading: 659).windows == [hours(14, 20)]
 }
 
+test "records that are further apart than either spacing leave a gap, wherever now falls" {
+  // There's nothing between the reading at minute 600 and the forecast point at 840.
+  readings = dry(0, 10, 20)
+  forecast = dry(8, 8, 20) + dry(14, 20, 20)
+  section = Section {
+    coated_at: 0,
+    readings: Series { samples: readings, max_spacing: hour },
+    forecast: Series { samples: forecast, max_spacing: 3 * hour },
+  }
+
+  now = each(600, 659, 660, 661)
+  expect plan(primer(), section, now).windows == [hours(14, 20)]
+  expect plan(paint_with("at 5 C: 11 h to 48 h"), section, now).earliest == 15 * hour
+}
+
 test "a reading overrules what was forecast for its minute or before" {
   now = each(660, 661)
   expect plan_with_point_at_660(now, wet_at_660, last_reading: now).windows
