@@ -7,7 +7,7 @@ import ./src/curing { aged, cured, has_come }
 import ./src/rules { Rules, whole_wait }
 import ./src/section { BadInput, Sample, Section }
 import ./src/sheet
-import ./src/timeline { count_minutes }
+import ./src/timeline { conditions_at, count_minutes }
 import ./src/units { Minute, Time, end_of_time }
 import ./src/windows { Window, covers, fit_windows, is_fit_at, fit_by_every_record, suits }
 
@@ -84,6 +84,14 @@ export fn plan(rules: Rules, section: Section, now: Minute) -> Plan fails BadInp
 
   claim if succeeds {
     every i in 1..result.windows.size { result.windows[i - 1].end < result.windows[i].start }
+  }
+
+  // A hole in the records is a gap, wherever now falls, so it neither cures nor has a window.
+  claim if succeeds {
+    every minute: Int {
+      is_known = conditions_at(timeline.stretches(section, now), minute) is not none
+      if is_known or covers(result.windows, minute) { section.has_records_around(minute) }
+    }
   }
 
   // No window has a minute for which a record on either side is too wet, too humid or too cold.

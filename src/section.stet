@@ -114,6 +114,15 @@ spec fn is_nearer(other: Sample, sample: Sample, minute: Int) -> Bool {
   sample.at < other.at <= minute or minute < other.at < sample.at
 }
 
+// The minute is between two records that aren't too far apart for both of the caller's spacings.
+pub spec fn Section.has_records_around(self, minute: Int) -> Bool {
+  records = @readings.samples + @forecast.samples
+  spacing = max(@readings.max_spacing, @forecast.max_spacing)
+  any before in records {
+    any after in records { before.at <= minute < after.at <= before.at + spacing }
+  }
+}
+
 // Fails at the first input that makes no sense.
 pub fn Section.check(self, now: Minute) fails BadInput {
   claim succeeds == @makes_sense(now)
