@@ -38,12 +38,14 @@ The spec is silent on these. Each has the answer that the library gives today.
   from different samples.
 - Steel that's colder than every row doesn't cure, and ages as the coldest row does. Cold time uses
   up the maximum wait like any other.
-- A forecast point for now or earlier never fills a gap, and never makes the weather better. If it's
-  later than the last reading, it counts with that reading and the next point, and the worst of them
-  stands for all the time between those two. Otherwise it's checked and then ignored.
-- The last reading is joined to the first forecast point if the reading is within the readings'
-  `max_spacing` of now, and the point is within the forecast's. Otherwise the time between is a gap.
-  So a window includes the present minute only if a recent reading allows it.
+- A forecast point for now or earlier never stands in for a reading. If it's later than the last
+  reading, it counts with that reading and the next point, and the worst of them stands for all the
+  time between those two. Otherwise it's checked and then ignored.
+- The last reading is joined to the next forecast point if the reading is within the readings'
+  `max_spacing` of now, the point is within the forecast's, and the point is within the larger of the
+  two of the record before it. That record is the reading, or a point that has come due since.
+  Otherwise the time between is a gap. So a window includes the present minute only if a recent
+  reading allows it.
 - A reading that's missing leaves no gap if its neighbors are within `max_spacing`. They then speak
   for that time, even if the missing one was worse.
 - A wait of up to 36 whole minutes, hours or days is counted exactly, as are most round ones. Others,

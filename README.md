@@ -86,8 +86,9 @@ That prints `Paint from minute 120 to 180.`
 
 - Samples that are more than `max_spacing` minutes apart leave a *gap*. Between closer ones, the
   worse of the two stands for the whole time.
-- Keep passing a forecast point after its time has come. It can't fill a gap, but what it warns of
-  counts until there's a reading for that minute or a later one.
+- Keep passing a forecast point after its time has come. It can't stand in for a reading, but what
+  it warns of counts until there's a reading for that minute or a later one. Without it, the time
+  from the last reading to the next point may be a gap.
 - A sample that's impossible or out of order is refused by its index. Leave it out and call again.
 - `plan` keeps no state, so pass all the readings since the last coat. A million samples take about
   0.2 s and 110 MB. Threads may share one set of rules.
@@ -99,6 +100,8 @@ The claims are on `plan` in recoat.stet, in proved.stet, and in src/curing.stet 
 - A minute is in a window just when it isn't in the past, the minimum wait is over, the maximum
   hasn't run out, and the weather is known and within the sheet's limits. So no window has a minute
   of a gap. Windows are in order, and no two touch.
+- A minute only cures, or is in a window, if it's between two records that are no further apart than
+  the larger `max_spacing`.
 - No window has a minute for which the nearest record on either side is too near the dew point, too
   humid or too cold. Until the next forecast point, that includes the last reading and each point
   that has come due since. A point is left out only if there's a reading for its minute or later.

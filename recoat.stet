@@ -133,6 +133,15 @@ export fn plan(rules: Rules, section: Section, now: Minute) -> Plan fails BadInp
   // Any window has a minute that's before the deadline, so sanding can't be due yet.
   prove if windows.size > 0 { covers(windows, windows[0].start) }
 
+  // The stretches that have conditions are the only ones that can cure or have a window.
+  prove every minute: Int {
+    if conditions_at(stretches, minute) is not none or covers(windows, minute) {
+      section.has_records_around(minute)
+    }
+  } by {
+    timeline.known_only_near_records(stretches, section, now, minute)
+  }
+
   // A minute's stretch allows for every record that speaks for it.
   prove every minute: Int, sample: Sample {
     if covers(windows, minute) and section.speaks_for(sample, minute, now) {

@@ -38,16 +38,20 @@ pub spec fn is_stretch_between(
 ) -> Bool {
   opaque
 
+  come_due = section.forecast.samples.filter(point => a.at < point.at <= now < b.at)
   is_close = if b.at <= now {
     b.at - a.at <= section.readings.max_spacing
   } else if a.at > now {
     b.at - a.at <= section.forecast.max_spacing
   } else {
-    now - a.at <= section.readings.max_spacing and b.at - now <= section.forecast.max_spacing
+    now - a.at <= section.readings.max_spacing
+      and b.at - now <= section.forecast.max_spacing
+      and any record in [a] + come_due {
+        b.at - record.at <= max(section.readings.max_spacing, section.forecast.max_spacing)
+      }
   }
 
   known = stretch.conditions else return not is_close
-  come_due = section.forecast.samples.filter(point => a.at < point.at <= now < b.at)
   is_close and is_worst_of(known, [a, b] + come_due)
 }
 
@@ -115,9 +119,17 @@ fn is_bridged(section: Section, now: Time, start: Time, end: Time) -> Bool {
     and end - max(start, now) <= section.forecast.max_spacing
 }
 
+// Returns whether any of these records is near enough to a later time, by either spacing.
+fn reaches(records: [Sample], section: Section, end: Time) -> Bool {
+  proved require every record in records { record.is_possible() }
+
+  spacing = max(section.readings.max_spacing, section.forecast.max_spacing)
+  records.any(record => end - record.at <= spacing)
+}
+
 // Nobody knows when the weather changed between two samples, so the worse one stands for it all.
 // A forecast point that has come due since the last reading is the newest word on the weather. It
-// can't vouch for any, but what it warns of still counts.
+// can't stand in for a reading, but what it warns of still counts.
 fn between(before: Sample, after: Sample, section: Section, now: Time) -> Stretch {
   proved require before.is_possible() and after.is_possible() and before.at < after.at
   proved require section.makes_sense(now)
@@ -128,7 +140,13 @@ fn between(before: Sample, after: Sample, section: Section, now: Time) -> Stretc
     none
   } else if before.at <= now < after.at {
     come_due = section.forecast.samples.filter(point => before.at < point.at <= now)
-    worst_of([before, after] + come_due)
+
+    // The two spacings don't add up, or a hole in the forecast would close as now moved into it.
+    if reaches([before] + come_due, section, after.at) {
+      worst_of([before, after] + come_due)
+    } else {
+      none
+    }
   } else {
     worst_of([before, after])
   }
@@ -189,4 +207,48 @@ pub fn count_minutes(
 pub proof fn evidence_is_in_order(section: Section, now: Int) {
   require section.makes_sense(now)
   claim are_sound(evidence(section, now))
+}
+
+// The weather is only known between two records that are near each other.
+pub proof fn known_only_near_records(weather: [Stretch], section: Section, now: Int, minute: Int) {
+  require section.makes_sense(now) and describes(weather, section, now)
+  claim every each in weather {
+    if each.conditions is not none and each.start <= minute < each.end {
+      section.has_records_around(minute)
+    }
+  }
+
+  samples = evidence(section, now)
+  if weather.find_where(each => each.conditions is not none and each.start <= minute < each.end)
+      is some(at) {
+    stretch_has_records_around(weather[at], samples[at - 1], samples[at], section, now, minute)
+  }
+}
+
+proof fn stretch_has_records_around(
+  stretch: Stretch,
+  a: Sample,
+  b: Sample,
+  section: Section,
+  now: Int,
+  minute: Int,
+) {
+  require section.makes_sense(now) and a.is_possible() and b.is_possible()
+  require evidence(section, now).has(a) and evidence(section, now).has(b) and a.at <= minute < b.at
+  require is_stretch_between(stretch, a, b, section, now) and stretch.conditions is not none
+  claim section.has_records_around(minute)
+
+  records = section.readings.samples + section.forecast.samples
+  spacing = max(section.readings.max_spacing, section.forecast.max_spacing)
+  prove records.has(a) and records.has(b)
+
+  // Across the present, a point that has come due may be one of the two.
+  if b.at - a.at > spacing {
+    come_due = section.forecast.samples.filter(point => a.at < point.at <= now < b.at)
+    prove any point in come_due { b.at - point.at <= spacing }
+    if come_due.first_where(point => b.at - point.at <= spacing) is some(point) {
+      prove records.has(point)
+      prove a.at <= minute < point.at <= a.at + spacing or point.at <= minute < b.at
+    }
+  }
 }

@@ -4,13 +4,13 @@ fn mild(times: [Int]) -> List<Sample> {
   times.map(at => Sample { at, steel: 20, air: 20, humidity: 50 })
 }
 
-// Readings may be 10 minutes apart, and forecast points 60.
-fn known_spans(readings: [Int], now: Time, forecast: [Int]) -> Text {
+// Forecast points may be 60 minutes apart.
+fn known_spans(readings: [Int], now: Time, forecast: [Int], reading_spacing: Int = 10) -> Text {
   past = mild(readings)
   future = mild(forecast)
   section = Section {
     coated_at: 0,
-    readings: Series { samples: past, max_spacing: 10 },
+    readings: Series { samples: past, max_spacing: reading_spacing },
     forecast: Series { samples: future, max_spacing: 60 },
   }
 
@@ -27,9 +27,23 @@ test "samples that are too far apart leave a gap" {
 }
 
 test "a recent reading joins a forecast that begins soon" {
-  expect known_spans([0], 10, [70]) == "0-70"
-  expect known_spans([0], 11, [70]) == ""
-  expect known_spans([0], 10, [71]) == ""
+  expect known_spans([0], 10, [60]) == "0-60"
+  expect known_spans([0], 11, [60]) == ""
+  expect known_spans([0], 10, [61]) == ""
+}
+
+test "the two spacings only add up through a forecast point that has come due" {
+  expect known_spans([0], 10, [70]) == ""
+  expect known_spans([0], 10, [9, 70]) == ""
+  expect known_spans([0], 10, [10, 70]) == "0-70"
+  expect known_spans([0], 11, [10, 70]) == ""
+  expect known_spans([0], 10, [10, 71]) == ""
+}
+
+test "readings that are sparser than the forecast join it within their own spacing" {
+  expect known_spans([0], 180, [240], reading_spacing: 240) == "0-240"
+  expect known_spans([0], 179, [240], reading_spacing: 240) == ""
+  expect known_spans([0], 200, [241], reading_spacing: 240) == ""
 }
 
 test "the forecast never fills a gap in the past or the present minute" {

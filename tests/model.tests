@@ -182,6 +182,11 @@ fn World.around(self, minute: Int) -> List<Point>? {
     points.extend(@forecast.filter(point => before.at < point.at < after.at))
   }
 
+  times = points.map(point => point.at).sorted()
+  for i in 1..times.size {
+    if times[i] - times[i - 1] > max(reading_spacing, forecast_spacing) { return none }
+  }
+
   points
 }
 
