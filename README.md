@@ -113,10 +113,10 @@ The claims are on `plan` in recoat.stet, in proved.stet, and in src/curing.stet 
   ready before it has been warm for the shortest wait on its sheet.
 - A coat never cures faster than the warmest row that its steel stayed at or above, and never ages
   more slowly than a row that its steel reached.
-- If readings go missing from a call to `plan`, and each leaves a gap in the readings, the coat is
-  ready no sooner, needs sanding no later, and gets no minute that it wouldn't have had. This
-  doesn't hold for a missing reading whose neighbors are within `max_spacing`, since that leaves no
-  gap. Nor does it cover forecast points that go missing.
+- If readings or forecast points go missing from a call to `plan`, and each leaves a gap, the coat
+  is ready no sooner, needs sanding no later, and gets no minute that it wouldn't have had. This
+  doesn't hold for a missing reading whose neighbors are within the readings' `max_spacing`, or a
+  missing point between records that are within the larger one, since those may leave no gap.
 - A plan is refused just when a number is out of range, samples are out of order, or a reading is
   later than now. The input that a refusal names has the fault that it gives.
 

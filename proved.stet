@@ -4,9 +4,11 @@ part proofs/outages
 
 import ./recoat { plan }
 import ./src/curing { has_come, knowing_less_never_helps, progress_keeps_to_the_sheet }
-import ./src/rules { Rules }
+import ./src/rules { Conditions, Rules }
 import ./src/section { Sample, Section }
-import ./src/timeline { Stretch, describes, evidence, evidence_is_in_order, is_stretch_between }
+import ./src/timeline {
+  Stretch, describes, evidence, evidence_is_in_order, is_stretch_between, is_worst_of,
+}
 import ./src/windows { covers }
 
 // Whatever the weather, no window begins before the shortest wait on the sheet is over, or lasts
@@ -25,12 +27,13 @@ pub proof fn windows_keep_to_the_sheet(rules: Rules, section: Section, now: Int,
   }
 }
 
-// The two differ only in that `patchy` may lack some readings.
-pub spec fn lacks_readings_of(patchy: Section, full: Section) -> Bool {
+// The two differ only in that `patchy` may lack some readings and forecast points.
+pub spec fn lacks_records_of(patchy: Section, full: Section) -> Bool {
   patchy.coated_at == full.coated_at
-    and patchy.forecast == full.forecast
     and patchy.readings.max_spacing == full.readings.max_spacing
-    and every reading in patchy.readings.samples { full.readings.samples.has(reading) }
+    and patchy.forecast.max_spacing == full.forecast.max_spacing
+    and (every reading in patchy.readings.samples { full.readings.samples.has(reading) })
+    and every point in patchy.forecast.samples { full.forecast.samples.has(point) }
 }
 
 // No reading at or before this minute is near enough to a later one, or to now, to bridge it.
@@ -45,25 +48,30 @@ pub spec fn leaves_gap_at(section: Section, minute: Int, now: Int) -> Bool {
   }
 }
 
-// Any number of readings are missing, and each has left a gap. One that leaves no gap isn't an
+// Any number of records are missing, and each has left a gap. One that leaves no gap isn't an
 // outage, since the caller has said that its neighbors may speak for it.
 pub spec fn is_outage(patchy: Section, full: Section, now: Int) -> Bool {
-  lacks_readings_of(patchy, full) and every reading in full.readings.samples {
-    patchy.readings.samples.has(reading) or leaves_gap_at(patchy, reading.at, now)
-  }
+  lacks_records_of(patchy, full)
+    and (every reading in full.readings.samples {
+      patchy.readings.samples.has(reading) or leaves_gap_at(patchy, reading.at, now)
+    })
+    and every point in full.forecast.samples {
+      patchy.forecast.samples.has(point) or not patchy.has_records_around(point.at)
+    }
 }
 
 // For instance, it's an outage if the sensor has been silent for longer than the spacing.
 pub proof fn silence_is_an_outage(patchy: Section, full: Section, now: Int, from: Int, until: Int) {
-  require lacks_readings_of(patchy, full) and from + full.readings.max_spacing <= until <= now
+  require lacks_records_of(patchy, full) and patchy.forecast == full.forecast
+  require from + full.readings.max_spacing <= until <= now
   require patchy.readings.samples
     == full.readings.samples.filter(each => not from <= each.at <= until)
   claim is_outage(patchy, full, now)
 }
 
-// If readings go missing and leave gaps, the coat is ready no sooner and needs sanding no later,
+// If records go missing and leave gaps, the coat is ready no sooner and needs sanding no later,
 // and no minute is offered that wouldn't have been.
-pub proof fn lost_readings_never_help(rules: Rules, full: Section, patchy: Section, now: Int) {
+pub proof fn lost_records_never_help(rules: Rules, full: Section, patchy: Section, now: Int) {
   require full.makes_sense(now) and patchy.makes_sense(now) and is_outage(patchy, full, now)
 
   claim if plan(rules, full, now) returns informed and plan(rules, patchy, now) returns guessed {

@@ -1,4 +1,4 @@
-// Shows what's left of a section's weather when some of its readings go missing.
+// Shows what's left of a section's weather when some of its records go missing.
 
 part of proved
 
@@ -41,7 +41,13 @@ proof fn stretch_survives(
   b = kept[at]
   prove all.has(a) and all.has(b)
 
-  // A reading that was lost between them would have made this stretch a gap.
+  // A record that was lost between them would have made this stretch a gap.
+  prove every point in full.forecast.samples {
+    if a.at < point.at < b.at { patchy.forecast.samples.has(point) }
+  } by {
+    timeline.known_only_near_records(guessed, patchy, now, point.at)
+  }
+
   prove every sample in all { not a.at < sample.at < b.at } by {
     none_lost_within(patchy, full, now, guessed[at], a, b, sample)
   }
@@ -69,6 +75,10 @@ proof fn none_lost_within(
     and evidence(full, now).has(sample)
   require a.is_possible() and b.is_possible()
   require is_stretch_between(stretch, a, b, patchy, now) and stretch.conditions is not none
+  require every point in full.forecast.samples {
+    if a.at < point.at < b.at { patchy.forecast.samples.has(point) }
+  }
+
   claim if a.at < sample.at < b.at { evidence(patchy, now).has(sample) }
 }
 
@@ -82,10 +92,31 @@ proof fn same_stretch(
   b: Sample,
 ) {
   require full.makes_sense(now)
-    and lacks_readings_of(patchy, full)
+    and lacks_records_of(patchy, full)
     and a.is_possible()
     and b.is_possible()
+  require every point in full.forecast.samples {
+    if a.at < point.at < b.at { patchy.forecast.samples.has(point) }
+  }
+
   require is_stretch_between(guessed, a, b, patchy, now)
   require is_stretch_between(informed, a, b, full, now)
   claim guessed.conditions == informed.conditions
+
+  // Both take the worst of the same records.
+  kept = [a, b] + patchy.forecast.samples.filter(point => a.at < point.at <= now < b.at)
+  all = [a, b] + full.forecast.samples.filter(point => a.at < point.at <= now < b.at)
+  prove every record in kept { all.has(record) }
+  prove every record in all { kept.has(record) }
+  prove (guessed.conditions is none) == (informed.conditions is none)
+  if guessed.conditions is some(less) and informed.conditions is some(more) {
+    same_worst(less, more, kept, all)
+  }
+}
+
+proof fn same_worst(first: Conditions, second: Conditions, these: [Sample], those: [Sample]) {
+  require every record in these { record.is_possible() and those.has(record) }
+  require every record in those { record.is_possible() and these.has(record) }
+  require is_worst_of(first, these) and is_worst_of(second, those)
+  claim first == second
 }

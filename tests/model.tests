@@ -335,6 +335,26 @@ test "an outage never offers a minute that the lost readings would have ruled ou
   if guessed.earliest is some(late) { expect informed.earliest is some(early) and early <= late }
 }
 
+test "a hole in the forecast never offers a minute that the lost points would have ruled out" (
+  past: [Spell],
+  future: [Spell],
+  delay: Small,
+  coat: u8,
+  hole: u8,
+) {
+  full = world_of(quick_paint, past, future, delay, coat)
+
+  // The hole begins after the last reading, and may take in now.
+  from = full.now - delay + 2 + Int(hole) % 12
+  kept = full.forecast.filter(point => not from <= point.at < from + forecast_spacing)
+  informed = full.planned()
+  guessed = World { ..full, forecast: kept }.planned()
+
+  expect minutes_of(guessed).all(minute => minutes_of(informed).has(minute))
+  if informed.latest is some(late) { expect guessed.latest is some(early) and early <= late }
+  if guessed.earliest is some(late) { expect informed.earliest is some(early) and early <= late }
+}
+
 test "a reading that's missing but not yet overdue leaves no gap" {
   world = World {
     paint: quick_paint,
