@@ -183,6 +183,14 @@ test "steel that's hotter than the sheet counts as its hottest row, and is repor
   expect found.windows == [hours(4, 24)] and found.hot_minutes == 3 * hour
 }
 
+test "a record that's hotter than the sheet is reported even with a gap on each side" {
+  samples = dry(0, 1, 25) + dry(3, 3, 75) + dry(5, 5, 75) + dry(7, 100, 25)
+  expect plan_at(each(0, 4, 12), samples).hot_minutes == 2
+
+  // The reading is stale, so the point that has come due is in a gap.
+  expect plan_with_point_at_660(690, Sample { ..wet_at_660, steel: 75 }).hot_minutes == 1
+}
+
 test "a wait that has to be rounded loses a minute at each end, on the safe side" {
   found = plan_at(0, dry(0, 100, 20), paint_with("at 5 C: 37 h to 41 h"))
   expect found.windows == [Window { start: 37 * hour + 1, end: 41 * hour - 1 }]
