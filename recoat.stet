@@ -118,6 +118,17 @@ export fn plan(rules: Rules, section: Section, now: Minute) -> Plan fails BadInp
     }
   }
 
+  // If any record between the coat and the latest time is hotter than the sheet, the plan says so.
+  claim if succeeds {
+    every sample: Sample {
+      if section.is_current(sample)
+          and section.coated_at <= sample.at < (result.latest else end_of_time)
+          and every row in rules.rows { sample.steel > row.steel } {
+        result.hot_minutes > 0
+      }
+    }
+  }
+
   section.check(now)
 
   coated_at = section.coated_at

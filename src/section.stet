@@ -98,14 +98,17 @@ spec fn has_fault_at(samples: [Sample], index: Int, fault: InputFault) -> Bool {
   }
 }
 
+// The sample is a reading, or a forecast point that no reading has overruled.
+pub spec fn Section.is_current(self, sample: Sample) -> Bool {
+  @readings.samples.has(sample)
+    or (@forecast.samples.has(sample)
+      and every reading in @readings.samples { reading.at < sample.at })
+}
+
 // The sample is one of the section's records, and nothing nearer to the minute takes its place.
 // Only a reading, or a forecast point that's still to come, can take another's place.
 pub spec fn Section.speaks_for(self, sample: Sample, minute: Int, now: Int) -> Bool {
-  is_current = @readings.samples.has(sample)
-    or (@forecast.samples.has(sample)
-      and every reading in @readings.samples { reading.at < sample.at })
-
-  is_current
+  @is_current(sample)
     and (every reading in @readings.samples { not is_nearer(reading, sample, minute) })
     and every point in @forecast.samples { point.at <= now or not is_nearer(point, sample, minute) }
 }
