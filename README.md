@@ -117,6 +117,8 @@ The claims are on `plan` in recoat.stet, in proved.stet, and in src/curing.stet 
   is ready no sooner, needs sanding no later, and gets no minute that it wouldn't have had. This
   doesn't hold for a missing reading whose neighbors are within the readings' `max_spacing`, or a
   missing point between records that are within the larger one, since those may leave no gap.
+- `hot_minutes` is above zero if any record from the coat until the latest time is hotter than the
+  sheet's hottest row, unless it's a forecast point that a reading has overruled.
 - A plan is refused just when a number is out of range, samples are out of order, or a reading is
   later than now. The input that a refusal names has the fault that it gives.
 
@@ -137,9 +139,9 @@ No input causes an overflow or an index out of range in the library's own code.
   checked on every call. Tests try every temperature and humidity that's accepted against that
   formula run backward, and against the Hyland-Wexler equation. By the latter it's never over 0.1 C
   too low. In air from -30 C to 50 C at 20% or more, it's never over 0.2 C too high.
-- `gap_minutes`, `hot_minutes`, `cured_percent`, the choice between `no_window_yet` and
-  `will_need_sanding`, and how little a rounded wait loses. Whole plans are compared with a model
-  that goes a minute at a time, on generated sheets and weather.
+- The numbers in `gap_minutes`, `hot_minutes` and `cured_percent`, the choice between
+  `no_window_yet` and `will_need_sanding`, and how little a rounded wait loses. Whole plans are
+  compared with a model that goes a minute at a time, on generated sheets and weather.
 - The C interface and the small caller, by test/hosts.sh.
 
 A sensor that's stuck at a plausible value isn't detected. Running out of memory ends the process,

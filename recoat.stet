@@ -4,11 +4,11 @@
 must only panic explicitly
 
 import ./src/curing { aged, cured, has_come }
-import ./src/rules { Rules, whole_wait }
+import ./src/rules { Conditions, Rules, whole_wait }
 import ./src/section { BadInput, Sample, Section }
 import ./src/sheet
-import ./src/timeline { conditions_at, count_minutes }
-import ./src/units { Minute, Time, end_of_time }
+import ./src/timeline { Stretch, conditions_at, count_minutes }
+import ./src/units { Celsius, Minute, Time, end_of_time }
 import ./src/windows { Window, covers, fit_windows, is_fit_at, fit_by_every_record, suits }
 
 pub type Verdict =
@@ -42,6 +42,7 @@ pub data Plan {
 
   // The minutes from the last coat until `latest` when the steel was, or is forecast to be, hotter
   // than the sheet's hottest row. They count as that row, so with any, `latest` may be too late.
+  // Of a gap, only the minutes that have such a record are counted.
   hot_minutes: Int,
 }
 
@@ -170,7 +171,6 @@ export fn plan(rules: Rules, section: Section, now: Minute) -> Plan fails BadInp
   }
 
   forecast_end = stretches[stretches.size - 1].start
-  hottest = rules.hottest_row().steel
   Plan {
     verdict: verdict_for(windows, latest, now, forecast_end),
     windows,
@@ -178,10 +178,42 @@ export fn plan(rules: Rules, section: Section, now: Minute) -> Plan fails BadInp
     latest,
     cured_percent: curing.cured_percent(rules, stretches, coated_at, now),
     gap_minutes: count_minutes(stretches, coated_at, now, conditions => conditions is none),
-    hot_minutes: count_minutes(stretches, coated_at, deadline, conditions => {
-      conditions is some(known) and known.warmest_steel > hottest
-    }),
+    hot_minutes: minutes_over(rules.hottest_row().steel, section, stretches, deadline),
   }
+}
+
+// Counts the minutes from the coat until the deadline when the steel is hotter than the limit.
+fn minutes_over(limit: Celsius, section: Section, weather: [Stretch], deadline: Time) -> Int {
+  proved require timeline.cover_all_time(weather)
+  proved require -end_of_time <= section.coated_at <= end_of_time
+  claim every sample: Sample {
+    if section.is_current(sample)
+        and section.coated_at <= sample.at < deadline
+        and sample.steel > limit {
+      result > 0
+    }
+  }
+
+  coated_at = section.coated_at
+  in_stretches = count_minutes(weather, coated_at, deadline, known => is_over(limit, known))
+
+  // Even in a gap, a record speaks for its own minute.
+  records = section.records_over(limit)
+  var in_gaps = 0
+  for at, record in records {
+    invariant 0 <= in_gaps <= at and every each in records[..at] {
+      if coated_at <= each.at < deadline { in_stretches + in_gaps > 0 }
+    }
+
+    if not coated_at <= record.at < deadline { continue }
+    if not is_over(limit, timeline.stretch_at(weather, record.at).conditions) { in_gaps += 1 }
+  }
+
+  in_stretches + in_gaps
+}
+
+fn is_over(limit: Celsius, conditions: Conditions?) -> Bool {
+  conditions is some(known) and known.warmest_steel > limit
 }
 
 fn verdict_for(windows: [Window], latest: Minute?, now: Minute, forecast_end: Minute) -> Verdict {

@@ -169,6 +169,18 @@ fn Sample.fault(self) -> InputFault? {
 
 fn is_time(minute: Minute) -> Bool { Time.of(minute) is not none }
 
+// Returns the records whose steel is hotter than the limit, apart from any that are overruled.
+pub fn Section.records_over(self, limit: Celsius) -> List<Sample> {
+  claim every sample: Sample {
+    if @is_current(sample) and sample.steel > limit { result.has(sample) }
+  }
+
+  last_reading = @readings.samples.last()
+  @readings.samples.filter(reading => reading.steel > limit) + @forecast.samples.filter(point => {
+    point.steel > limit and not (last_reading is some(reading) and reading.at >= point.at)
+  })
+}
+
 pub fn Sample.dew_point(self) -> Celsius {
   require -100 <= @air <= 150 and 0 < @humidity <= 100
 

@@ -182,6 +182,13 @@ fn worst_of(samples: [Sample]) -> Conditions {
   worst
 }
 
+pub fn stretch_at(weather: [Stretch], minute: Int) -> Stretch {
+  proved require cover_all_time(weather) and -end_of_time <= minute < end_of_time
+  claim weather.has(result) and result.start <= minute < result.end
+
+  weather[weather.partition_point(each => each.end <= minute)]
+}
+
 // Returns how many of the minutes from `from` up to `until` have conditions that pass a test.
 pub fn count_minutes(
   weather: [Stretch],
@@ -190,6 +197,10 @@ pub fn count_minutes(
   counts: pure fn(Conditions?) -> Bool,
 ) -> Int {
   proved require are_in_order(weather)
+  claim 0 <= result <= 2 * end_of_time
+  claim every each in weather {
+    if counts(each.conditions) and max(each.start, from) < min(each.end, until) { result > 0 }
+  }
 
   var minutes = 0
   for at, each in weather {

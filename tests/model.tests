@@ -190,6 +190,12 @@ fn World.around(self, minute: Int) -> List<Point>? {
   points
 }
 
+// A forecast point only counts if it's later than every reading.
+fn World.record_at(self, minute: Int) -> Point? {
+  records = if @readings.any(reading => reading.at >= minute) { @readings } else { @forecast }
+  records.first_where(point => point.at == minute)
+}
+
 fn Paint.is_fit(self, points: [Point]) -> Bool {
   points.map(point => point.steel).all(steel => points.map(point => point.air).all(air => {
     steel.degrees >= @min_curing
@@ -244,8 +250,11 @@ fn World.expect_agreement(self) {
 
       if latest is none and warmest > @paint.hottest() { hot_minutes += 1 }
       cured.add_minute(@paint.min_wait(coldest))
-    } else if minute < @now {
-      gap_minutes += 1
+    } else {
+      if minute < @now { gap_minutes += 1 }
+      if latest is none and @record_at(minute) is some(point) {
+        if point.steel.degrees > @paint.hottest() { hot_minutes += 1 }
+      }
     }
 
     if cured.percent() == 100 and earliest is none { earliest = minute + 1 }
