@@ -63,3 +63,12 @@ sed 's/12 h to 7 d/21 h to 7 d/' examples/primer.sheet >dist/typo.sheet
 expect 1 dist/typo.sheet $coat $now examples/sunny.csv <<END
 dist/typo.sheet:11: this row waits longer than a colder one
 END
+
+# Steel that stays just under the minimum curing temperature never cures.
+for hour in 15 16 17 18 19 20 21; do echo "reading,2027-09-14T$hour:00,4.96,0,50"; done >dist/chilly.csv
+expect 0 examples/primer.sheet $coat $now dist/chilly.csv <<END
+Meadowlark 400 epoxy primer
+
+dist/chilly.csv is 0% cured, and has no window in this forecast
+  sand from   2027-09-15T12:48
+END
