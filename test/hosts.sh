@@ -1,6 +1,7 @@
 #!/bin/sh
 # Builds the library for C, and tests it and its caller. It runs in the package's folder.
 set -eu
+export LC_ALL=C
 
 stet build --lib c recoat.stet -o dist/c
 
@@ -72,3 +73,39 @@ Meadowlark 400 epoxy primer
 dist/chilly.csv is 0% cured, and has no window in this forecast
   sand from   2027-09-15T12:48
 END
+
+# Says whether steady weather has a window, given the minimum curing temperature, the maximum
+# humidity, and STEEL,AIR,HUMIDITY. The margin is 3 C, and at 100% the dew point is the air's.
+verdict() {
+  printf '%s\n' "product: Quick" "minimum curing temperature: $1 C" "maximum humidity: $2 %" \
+    "dew point margin: 3 C" "at -50 C: 1 min to unlimited" >dist/edge.sheet
+  printf '%s\n' "reading,$now,$3" "forecast,2027-09-14T22:00,$3" >dist/edge.csv
+  if ! dist/next_coat dist/edge.sheet $now $now dist/edge.csv >dist/stdout 2>dist/stderr; then
+    echo refused
+  elif grep -q '^  window' dist/stdout; then
+    echo fit
+  else
+    echo unfit
+  fi
+}
+
+# Puts each hundredth near LIMIT in place of X, and expects the verdicts that are given for numbers
+# below it, at it and above it. The other arguments are those of `verdict`.
+sweep() {
+  for step in -1e-9 $(seq -0.12 0.01 -0.01) 0 $(seq 0.01 0.01 0.12) 1e-9; do
+    case $step in -*) wanted=$2 ;; 0) wanted=$3 ;; *) wanted=$4 ;; esac
+    weather=$(awk "BEGIN { s = \"$7\"; sub(/X/, sprintf(\"%.9f\", $1 + $step), s); print s }")
+    found=$(verdict "$5" "$6" "$weather")
+    [ "$found" = "$wanted" ] || { echo "$weather is $found, not $wanted"; exit 1; }
+  done
+}
+
+# However many decimal places a record has, it's held to each limit exactly.
+sweep 5 unfit fit fit 5 85 X,-30,50
+sweep -4.1 unfit fit fit -4.1 85 X,-30,50
+sweep 15.3 unfit fit fit 5 100 X,12.3,100
+sweep 12.3 fit fit unfit 5 100 15.3,X,100
+sweep -8.2 fit fit unfit -20 100 -5.2,X,100
+sweep 85.1 fit fit unfit 5 85.1 30,0,X
+sweep 100 fit fit refused 5 100 30,0,X
+sweep 0.1 refused fit fit 5 85 30,0,X
