@@ -55,3 +55,5 @@ The spec is silent on these. Each has the answer that the library gives today.
 - A sheet's dew point margin has to be above zero, each maximum wait has to be longer than its
   minimum, and no wait may be over 100 years.
 - A wait has at most two decimal places, and has to come to whole minutes.
+- The small caller rounds the steel down to a tenth, so steel that's less than 0.1 C over a row ages
+  as that row does.

@@ -84,6 +84,8 @@ int main(void) {
 ```
 That prints `Paint from minute 120 to 180.`
 
+- If your sensors are finer than a tenth, round the steel down, and the air and the humidity up, as
+  hosts/c/next_coat.c does. The nearest tenth may be on the wrong side of a limit.
 - Samples that are more than `max_spacing` minutes apart leave a *gap*. Between closer ones, the
   worse of the two stands for the whole time.
 - Keep passing a forecast point after its time has come. It can't stand in for a reading, but what

@@ -4,7 +4,7 @@
 //
 // Times are UTC, as in 2027-09-14T15:00. Each line of a section's file is a comment, or
 // `reading` or `forecast`, and then a time, the steel's and the air's degrees C, and the humidity.
-// Numbers are rounded to the nearest tenth.
+// Numbers are rounded to tenths, the way that makes the steel colder and the air wetter.
 #define _DEFAULT_SOURCE
 #include <inttypes.h>
 #include <math.h>
@@ -17,6 +17,7 @@
 // In minutes. The sensors report hourly, and the forecast has a point for every third hour.
 enum { READING_SPACING = 60, FORECAST_SPACING = 180 };
 
+typedef enum { DOWN, UP } Rounding;
 typedef struct { recoat_Sample *data; size_t size, capacity; } Samples;
 typedef struct { char text[32]; } TimeText;
 
@@ -54,10 +55,15 @@ static bool parse_time(const char *text, int64_t *minute) {
   return count == 5 && strcmp(format_time(*minute).text, text) == 0;
 }
 
-// The library checks the real ranges. This only keeps the conversion defined.
-static bool to_tenths(double number, int64_t *tenths) {
+static bool to_tenths(double number, Rounding rounding, int64_t *tenths) {
+  // The library checks the real ranges. This only keeps the conversion defined.
   if (!(fabs(number) < 1e9)) return false;
+
+  // A whole number of tenths divides to just the double that was read for it, so it stays as it is.
   *tenths = llround(number * 10);
+  double nearest = *tenths / 10.0;
+  if (rounding == DOWN && nearest > number) *tenths -= 1;
+  if (rounding == UP && nearest < number) *tenths += 1;
   return true;
 }
 
@@ -68,8 +74,10 @@ static bool read_line(const char *line, Samples *readings, Samples *forecast) {
   double steel, air, humidity;
   recoat_Sample sample;
   if (sscanf(line, "%15[^,],%31[^,],%lf,%lf,%lf %c", kind, at, &steel, &air, &humidity, &extra) != 5
-      || !parse_time(at, &sample.at) || !to_tenths(steel, &sample.steel)
-      || !to_tenths(air, &sample.air) || !to_tenths(humidity, &sample.humidity)) {
+      || !parse_time(at, &sample.at) || !to_tenths(steel, DOWN, &sample.steel)
+      || !to_tenths(air, UP, &sample.air)
+      // A dead sensor's humidity has to stay at 0, for the library to refuse.
+      || !to_tenths(humidity, humidity < 0.1 ? DOWN : UP, &sample.humidity)) {
     return false;
   }
 
