@@ -92,6 +92,10 @@ test "a sheet needs a row, and has to be text" {
   expect compile(['\n', 0xff]) fails BadSheet { line: 2, fault: :not_utf8 }
 }
 
+test "a row isn't lost in a comment that ends with a bare CR" {
+  expect fault_on_line_6("# Full sun\rat 55 C: 90 min to 16 h") is not none
+}
+
 test "any row that's written down is read back" (row: Row) {
   longest = if row.max_wait is some(wait) { "{wait} min" } else { "unlimited" }
   text = "at {row.steel} C: {row.min_wait} min to {longest}"

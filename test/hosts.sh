@@ -109,3 +109,10 @@ sweep -8.2 fit fit unfit -20 100 -5.2,X,100
 sweep 85.1 fit fit unfit 5 85.1 30,0,X
 sweep 100 fit fit refused 5 100 30,0,X
 sweep 0.1 refused fit fit 5 85 30,0,X
+
+# A logger that loses power may leave zero bytes where the rest of a line was.
+printf 'reading,2027-09-14T20:30,20,20,9\0\0\0reading,%s,10,12,99\n' $now >dist/torn.csv
+expect 1 examples/primer.sheet $coat $now dist/torn.csv <<END
+Meadowlark 400 epoxy primer
+dist/torn.csv:1: expected KIND,TIME,STEEL,AIR,HUMIDITY
+END
