@@ -96,6 +96,20 @@ test "a row isn't lost in a comment that ends with a bare CR" {
   expect fault_on_line_6("# Full sun\rat 55 C: 90 min to 16 h") is not none
 }
 
+test "whichever way a line is ended, the sheet means the same or is refused at that line" {
+  ending = each("\r\n", "\n\u{c}", "\r", "\u{b}", "\u{c}", "\u{85}", "\u{2028}", "\u{2029}")
+  lines = (primer_sheet.utf8() else panic("it's text")).lines()
+  at = each(1..lines.size)
+  rules = compile(lines[..at].join("\n") + ending + lines[at..].join("\n")) catch bad {
+    expect bad.line == at and not ending.has('\n')
+    return
+  }
+
+  usual = compile(primer_sheet)
+  expect rules.product_name() == usual.product_name()
+  expect rules.limits == usual.limits and rules.rows == usual.rows
+}
+
 test "any row that's written down is read back" (row: Row) {
   longest = if row.max_wait is some(wait) { "{wait} min" } else { "unlimited" }
   text = "at {row.steel} C: {row.min_wait} min to {longest}"

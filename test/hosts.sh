@@ -116,3 +116,14 @@ expect 1 examples/primer.sheet $coat $now dist/torn.csv <<END
 Meadowlark 400 epoxy primer
 dist/torn.csv:1: expected KIND,TIME,STEEL,AIR,HUMIDITY
 END
+
+# Wherever in a line the zero byte is, that line is refused.
+for line in "reading,$now,20,20,50" "# A comment" " "; do
+  for size in $(seq 0 ${#line}); do
+    { printf '%s' "$line" | head -c "$size"; printf '\0\n'; } >dist/torn.csv
+    expect 1 examples/primer.sheet $coat $now dist/torn.csv <<END
+Meadowlark 400 epoxy primer
+dist/torn.csv:1: expected KIND,TIME,STEEL,AIR,HUMIDITY
+END
+  done
+done
