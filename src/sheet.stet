@@ -20,6 +20,7 @@ pub table SheetFault | message: Str {
   no_max_humidity    | "the sheet has no `maximum humidity`"
   no_dew_margin      | "the sheet has no `dew point margin`"
   no_rows            | "the sheet has no row of waits"
+  bad_line_break     | "a line has to end with LF or CR LF"
 }
 
 pub data BadSheet {
@@ -70,6 +71,7 @@ type Entry =
   | unreadable(SheetFault)
 
 const byte_order_mark: [u8; 3] = [0xef, 0xbb, 0xbf]
+const other_line_breaks: List<Text> = ["\r", "\u{b}", "\u{c}", "\u{85}", "\u{2028}", "\u{2029}"]
 
 fn missing(fault: SheetFault) -> BadSheet { BadSheet { line: 0, fault } }
 
@@ -165,6 +167,9 @@ fn entry_of(bytes: [u8]) -> Entry {
 
 fn read_line(bytes: [u8]) -> Entry {
   text = bytes.trim().utf8() else fail SheetFault.not_utf8
+
+  // An editor may show two lines here, and a comment or a name would swallow the second.
+  if other_line_breaks.any(mark => text.contains(mark)) { fail SheetFault.bad_line_break }
   if text.is_empty() or text.starts_with("#") { return :nothing }
 
   (label, some(rest)) = text.cut(':') else fail SheetFault.unknown_line

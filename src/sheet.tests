@@ -93,7 +93,7 @@ test "a sheet needs a row, and has to be text" {
 }
 
 test "a row isn't lost in a comment that ends with a bare CR" {
-  expect fault_on_line_6("# Full sun\rat 55 C: 90 min to 16 h") is not none
+  expect fault_on_line_6("# Full sun\rat 55 C: 90 min to 16 h") == :bad_line_break
 }
 
 test "whichever way a line is ended, the sheet means the same or is refused at that line" {

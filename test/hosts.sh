@@ -127,3 +127,10 @@ dist/torn.csv:1: expected KIND,TIME,STEEL,AIR,HUMIDITY
 END
   done
 done
+
+# A line may end with CR LF, but a bare CR doesn't hide a record in a comment.
+printf '# North\r\nreading,2027-09-14T20:00,20,20,50\r\n# Fog\rreading,%s,10,12,99\n' $now >dist/mixed.csv
+expect 1 examples/primer.sheet $coat $now dist/mixed.csv <<END
+Meadowlark 400 epoxy primer
+dist/mixed.csv:3: expected KIND,TIME,STEEL,AIR,HUMIDITY
+END

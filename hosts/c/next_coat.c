@@ -93,9 +93,12 @@ static bool read_section(const char *path, Samples *readings, Samples *forecast)
 
   char *line = NULL;
   size_t capacity = 0;
+  ssize_t size;
   bool is_ok = true;
-  for (long number = 1; is_ok && getline(&line, &capacity, file) >= 0; number++) {
-    is_ok = read_line(line, readings, forecast);
+  for (long number = 1; is_ok && (size = getline(&line, &capacity, file)) >= 0; number++) {
+    // A zero byte would hide the rest of its line, as would a bare CR in a comment.
+    size_t end = strcspn(line, "\r\n");
+    is_ok = end + strspn(line + end, "\r\n") == (size_t)size && read_line(line, readings, forecast);
     if (!is_ok) fprintf(stderr, "%s:%ld: expected KIND,TIME,STEEL,AIR,HUMIDITY\n", path, number);
   }
   if (ferror(file)) perror(path), is_ok = false;
