@@ -61,7 +61,8 @@ test fault_on_line_6 {
   "at 20 C: 0 h to 3 d"                => some(:bad_wait)
   "at 20 C: -8 h to 3 d"               => some(:bad_wait)
   "at 20 C: 1.5 min to 3 d"            => some(:bad_wait)
-  "at 20 C: 0.125 d to 3 d"            => some(:bad_wait)
+  "at 20 C: 0.125 d to 3 d"            => none
+  "at 20 C: 0.124 d to 3 d"            => some(:bad_wait)
   "at 20 C: unlimited to 3 d"          => some(:bad_wait)
   "at 20 C: 8 h to 36501 d"            => some(:bad_wait)
   "at 20 C: 8 h to 9999999999999999 d" => some(:bad_wait)
