@@ -135,6 +135,20 @@ test "a wait in any unit is read as its minutes, or refused if they aren't whole
   }
 }
 
+test "every wait that can be written exactly is read, however many decimal places that takes" {
+  (unit, minutes) = each(("min", 1), ("h", 60), ("d", 1440))
+  billion = 1_000_000_000
+  for wait in 1..=2 * 1440 {
+    billionths = wait * billion / minutes
+    text = "at 20 C: {billionths / billion}.{(billionths % billion).zero_pad(9)} {unit} to 9 d"
+    if billionths * minutes == wait * billion {
+      expect with_lines(text).rows[0].min_wait == wait
+    } else {
+      expect with_lines(text) fails BadSheet { line: 5, fault: :bad_wait }
+    }
+  }
+}
+
 fn tenths_text(tenths: Int) -> Text {
   "{if tenths < 0 { "-" } else { "" }}{tenths.abs() / 10}.{tenths.abs() % 10}"
 }
