@@ -56,6 +56,6 @@ The spec is silent on these. Each has the answer that the library gives today.
   minimum, and no wait may be over 100 years.
 - A sheet's lines end with LF or CR LF. Any other line break inside a line is refused, even in a
   comment, since it could hide a row.
-- A wait has at most two decimal places, and has to come to whole minutes.
+- A wait has to come to whole minutes.
 - The small caller rounds the steel down to a tenth, so steel that's less than 0.1 C over a row ages
   as that row does.

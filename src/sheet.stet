@@ -234,13 +234,15 @@ table TimeUnit | minutes: Int {
   d            | 1440
 }
 
-type Amount = Decimal(2)
+// No whole number of minutes that can be written exactly needs more places. 9 min is 0.00625 d.
+type Amount = Decimal(5)
+const amount_scale = 100_000
 
 fn parse_wait(text: Str) -> Wait? {
   for unit in TimeUnit.all {
     number = number_before(unit.name, text) else continue
-    hundredths = try (try Amount.read(number)).units.checked_mul(unit.minutes)
-    return if hundredths % 100 == 0 { Wait.of(hundredths / 100) } else { none }
+    scaled = try (try Amount.read(number)).units.checked_mul(unit.minutes)
+    return if scaled % amount_scale == 0 { Wait.of(scaled / amount_scale) } else { none }
   }
 
   none

@@ -199,11 +199,13 @@ data Colder {
   max_unit: TimeUnit,
 }
 
+type TwoPlaces = Decimal(2)
+
 fn wait_text(minutes: Int, unit: TimeUnit) -> Text {
   match unit {
     :min => "{minutes} min"
-    :h => "{Amount.units(minutes * 100 / 60)} h"
-    :d => "{Amount.units(minutes * 100 / 1440)} d"
+    :h => "{TwoPlaces.units(minutes * 100 / 60)} h"
+    :d => "{TwoPlaces.units(minutes * 100 / 1440)} d"
   }
 }
 
