@@ -134,3 +134,9 @@ expect 1 examples/primer.sheet $coat $now dist/mixed.csv <<END
 Meadowlark 400 epoxy primer
 dist/mixed.csv:3: expected KIND,TIME,STEEL,AIR,HUMIDITY
 END
+
+# A report that couldn't be written, as on a full disk, isn't a success.
+code=0
+dist/next_coat examples/primer.sheet $coat $now examples/sunny.csv 1</dev/null 2>dist/stderr || code=$?
+[ "$code" = 1 ] || { echo "next_coat lost its report, and exited with $code"; exit 1; }
+echo "next_coat: couldn't write the report" | diff -u - dist/stderr
