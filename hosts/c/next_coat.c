@@ -208,5 +208,10 @@ int main(int argc, char **argv) {
     if (!report_section(&rules, argv[i], coated_at, now)) status = 1;
   }
   recoat_drop_Rules(&rules);
+
+  if (fflush(stdout) != 0 || ferror(stdout)) {
+    fputs("next_coat: couldn't write the report\n", stderr);
+    return 1;
+  }
   return status;
 }
