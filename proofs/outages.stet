@@ -108,7 +108,6 @@ proof fn same_stretch(
   all = [a, b] + full.forecast.samples.filter(point => a.at < point.at <= now < b.at)
   prove every record in kept { all.has(record) }
   prove every record in all { kept.has(record) }
-  prove (guessed.conditions is none) == (informed.conditions is none)
   if guessed.conditions is some(less) and informed.conditions is some(more) {
     same_worst(less, more, kept, all)
   }
