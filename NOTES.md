@@ -5,7 +5,9 @@ The spec is silent on these. Each has the answer that the library gives today.
 
 1. **How long is the maximum wait on steel that's hotter than the sheet's hottest row?** That row is
    taken to mean "this or hotter". The true wait may be shorter, so a plan counts such minutes in
-   `hot_minutes`, and a sheet for a sunny side should have a row as hot as its steel gets.
+   `hot_minutes`, and a sheet for a sunny side should have a row as hot as its steel gets. So
+   steel at 80 C is offered the windows of the example's 55 C row, with a warning. The alternative is
+   to offer no window once the steel has been hotter than the sheet.
 2. **What are the waits between two rows?** They aren't interpolated, since the sheet promises
    nothing there. The minimum wait is the colder row's, and the maximum wait is the warmer row's.
 3. **How slow and how fast is a gap?** It may have been too cold to cure, so it adds nothing toward
@@ -15,9 +17,18 @@ The spec is silent on these. Each has the answer that the library gives today.
    when the next coat may go on.
 6. **Which is believed, if a reading and a forecast point are for the same minute?** The reading,
    even if it's the drier one. A reading overrules all that was forecast for its minute or before.
+   The alternative is to take the worse of the two until the next reading.
 7. **Should the margin be kept from the frost point, below freezing?** It's kept from the dew point
    over water. Frost forms about 1 C above that at -10 C and 2 C above it at -20 C, so a sheet for
-   freezing steel needs a margin that allows for it.
+   freezing steel needs a margin that allows for it. With a margin of 1 C, in air at -10 C and 85%,
+   steel at -11 C is offered though frost forms at -10.7 C. The alternative is to use the higher point.
+8. **Should a hole in the forecast lead to `will_need_sanding`?** It does if the maximum wait runs out
+   before the forecast's last point, though the hole is only assumed to be hot and unfit. With no
+   forecast at all, the verdict is `no_window_yet`. The alternative is to give that for a hole too.
+9. **Should a reading that's missing or stuck be noticed?** Only by `max_spacing`. A reading whose
+   neighbors are within it leaves no gap, and they speak for that time even if it was worse. So set it
+   to the sensors' own interval. A sensor that repeats a plausible value is believed. The alternative
+   is to treat a long run of equal readings as a gap, which would need a limit from the owner.
 
 ## Rules that must always hold
 1. I'm never told to paint before the last coat has had its minimum wait.
@@ -46,8 +57,6 @@ The spec is silent on these. Each has the answer that the library gives today.
   two of the record before it. That record is the reading, or a point that has come due since.
   Otherwise the time between is a gap. So a window includes the present minute only if a recent
   reading allows it.
-- A reading that's missing leaves no gap if its neighbors are within `max_spacing`. They then speak
-  for that time, even if the missing one was worse.
 - A wait of up to 36 whole minutes, hours or days is counted exactly, as are most round ones. Others,
   such as 37 h, are rounded to the safe side, which costs at most a minute of curing or aging.
 - A coat may be planned for the future. Weather from before it counts for nothing.

@@ -93,7 +93,7 @@ That prints `Paint from minute 120 to 180.`
   from the last reading to the next point may be a gap.
 - A sample that's impossible or out of order is refused by its index. Leave it out and call again.
 - `plan` keeps no state, so pass all the readings since the last coat. A million samples take about
-  0.2 s and 110 MB. Threads may share one set of rules.
+  0.2 s and 110 MB, or 140 MB if all are hotter than the sheet. Threads may share one set of rules.
 
 ## What's proved
 ### Plans
@@ -117,8 +117,9 @@ The claims are on `plan` in recoat.stet, in proved.stet, and in src/curing.stet 
   more slowly than a row that its steel reached.
 - If readings or forecast points go missing from a call to `plan`, and each leaves a gap, the coat
   is ready no sooner, needs sanding no later, and gets no minute that it wouldn't have had. This
-  doesn't hold for a missing reading whose neighbors are within the readings' `max_spacing`, or a
-  missing point between records that are within the larger one, since those may leave no gap.
+  doesn't hold for a missing reading if the one before it is within the readings' `max_spacing` of
+  the next, or of now. Nor does it for a missing point between records that are within the larger
+  `max_spacing`. Those may leave no gap.
 - `hot_minutes` is above zero if any record from the coat until the latest time is hotter than the
   sheet's hottest row, unless it's a forecast point that a reading has overruled.
 - A plan is refused just when a number is out of range, samples are out of order, or a reading is
@@ -144,7 +145,7 @@ No input causes an overflow or an index out of range in the library's own code.
 - The numbers in `gap_minutes`, `hot_minutes` and `cured_percent`, the choice between
   `no_window_yet` and `will_need_sanding`, and how little a rounded wait loses. Whole plans are
   compared with a model that goes a minute at a time, on generated sheets and weather.
-- The C interface and the small caller, by test/hosts.sh.
+- The C interface and the small caller, with its rounding of records to tenths, by test/hosts.sh.
 
 A sensor that's stuck at a plausible value isn't detected. Running out of memory ends the process,
 unless the call is inside `recoat_TRY`.

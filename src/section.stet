@@ -117,7 +117,7 @@ spec fn is_nearer(other: Sample, sample: Sample, minute: Int) -> Bool {
   sample.at < other.at <= minute or minute < other.at < sample.at
 }
 
-// The minute is between two records that aren't too far apart for both of the caller's spacings.
+// The minute is between two records that are within the larger spacing of each other.
 pub spec fn Section.has_records_around(self, minute: Int) -> Bool {
   records = @readings.samples + @forecast.samples
   spacing = max(@readings.max_spacing, @forecast.max_spacing)

@@ -182,6 +182,7 @@ fn worst_of(samples: [Sample]) -> Conditions {
   worst
 }
 
+// Returns the stretch that a minute is in.
 pub fn stretch_at(weather: [Stretch], minute: Int) -> Stretch {
   proved require cover_all_time(weather) and -end_of_time <= minute < end_of_time
   claim weather.has(result) and result.start <= minute < result.end
