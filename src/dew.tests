@@ -81,3 +81,75 @@ test "no dew point is over 0.1 C too low, and none in outdoor air is over 0.2 C 
     }
   }
 }
+
+// Each comment is the Hyland-Wexler equations' answer.
+test frost_point {
+  -10, 85   => -10.7  // -10.73
+  5, 40     => -6.6   // -6.64
+  20, 20    => -3.2   // -3.21
+  2, 75     => -1.7   // -1.73
+  0, 50     => -8.1   // -8.16
+  -0.1, 100 => 0      // -0.09
+  -5, 80    => -7.0   // -7.02
+  -10, 100  => -8.8   // -8.90
+  -20, 70   => -21.6  // -21.66
+  -40, 75   => -39.0  // -39.06
+}
+
+// The pressure of saturated vapor over ice, in pascals, by the Magnus formula.
+fn magnus_ice_pressure(tenths: Int) -> F64 {
+  degrees = F64(tenths) / 10.0
+  611.2 * (22.46 * degrees / (272.62 + degrees)).exp()
+}
+
+// The same by the Hyland-Wexler equation for ice.
+fn reference_ice_pressure(tenths: Int) -> F64 {
+  kelvin = F64(tenths) / 10.0 + 273.15
+  tail = 6.2215701e-7 + kelvin * (2.0747825e-9 - kelvin * 9.484024e-13)
+  series = 6.3925247 + kelvin * (-9.677843e-3 + kelvin * tail)
+  (series - 5674.5359 / kelvin + 4.1635019 * kelvin.ln()).exp()
+}
+
+fn frost_tenths(air_tenths: Int, permille: Int) -> Int {
+  air = Temperature.of(Celsius.units(air_tenths)) else panic("that's in range")
+  frost_point(air, Humidity.of(Percent.units(permille)) else panic("that's in range")).units
+}
+
+test "where the dew point is below 0 C, the frost point is from there up to 0 C" {
+  for air in -1000..=1500 {
+    for permille in 1..=1000 {
+      dew = dew_tenths(air, permille)
+      if dew >= 0 { break }
+      expect dew <= frost_tenths(air, permille) <= 0
+    }
+  }
+}
+
+test "every frost point is the Magnus formula's over ice, rounded up to the next tenth" {
+  for air in -1000..=1500 {
+    saturated = magnus_pressure(air)
+    for permille in 1..=1000 {
+      if dew_tenths(air, permille) >= 0 { break }
+      frost = frost_tenths(air, permille)
+      vapor = saturated * (F64(permille) / 1000.0)
+      expect magnus_ice_pressure(frost - 1) < vapor <= magnus_ice_pressure(frost)
+    }
+  }
+}
+
+// In very cold air, the two formulas disagree on how much vapor a humidity over water stands for.
+// That cancels out of a dew point, but not out of a frost point.
+test "no frost point from -50 C up is over 0.1 C too low, or in outdoor air 0.2 C too high" {
+  for air in -1000..=1500 {
+    saturated = reference_pressure(air)
+    for permille in 1..=1000 {
+      if dew_tenths(air, permille) >= 0 { break }
+      frost = frost_tenths(air, permille)
+      vapor = saturated * (F64(permille) / 1000.0)
+      expect vapor <= reference_ice_pressure(frost + if air >= -500 { 1 } else { 14 })
+      if -300 <= air <= 500 and permille >= 200 {
+        expect reference_ice_pressure(frost - 2) <= vapor
+      }
+    }
+  }
+}
