@@ -104,8 +104,8 @@ export fn plan(rules: Rules, section: Section, now: Minute) -> Plan fails BadInp
     }
   }
 
-  // So none touches a reading at which the steel is near the dew point, nor any such forecast
-  // point, unless there's a reading for that very minute.
+  // So none touches a reading at which the steel is near the dew or frost point, nor any such
+  // forecast point, unless there's a reading for that very minute.
   claim if succeeds {
     every reading in section.readings.samples {
       if covers(result.windows, reading.at) { suits(rules.limits, reading) }

@@ -1,5 +1,5 @@
 import ./src/section { Sample, Series }
-import ./src/units { Celsius }
+import ./src/units { Celsius, Percent }
 
 const hour = 60
 
@@ -17,7 +17,7 @@ fn primer() -> Rules {
   paint_with("at 5 C: 16 h to 96 h\nat 15 C: 8 h to 48 h\nat 25 C: 4 h to 24 h")
 }
 
-// Samples for each hour from `first` through `last`, in air whose dew point is -9.2 C.
+// Samples for each hour from `first` through `last`, in air whose frost point is -8.1 C.
 fn dry(first: Int, last: Int, steel: Celsius) -> List<Sample> {
   List.filled_by(last - first + 1, i => Sample {
     at: (first + i) * hour,
@@ -205,4 +205,40 @@ test "a bad sample is refused" {
     input: :reading(3),
     fault: :bad_temperature,
   }
+}
+
+// The weather is the same at minutes 0 and 600, and the paint's margin is 1 C.
+fn winter_plan(steel: Celsius, air: Celsius, humidity: Percent) -> Plan {
+  rules = sheet.compile("""
+    product: Winter paint
+    minimum curing temperature: -20 C
+    maximum humidity: 85 %
+    dew point margin: 1 C
+    at -20 C: 1 h to 10 d
+    at 10 C: 1 h to 10 d
+    """)
+  readings = [Sample { at: 0, steel, air, humidity }]
+  forecast = [Sample { at: 600, steel, air, humidity }]
+  section = Section {
+    coated_at: 0,
+    readings: Series { samples: readings, max_spacing: 600 },
+    forecast: Series { samples: forecast, max_spacing: 600 },
+  }
+
+  plan(rules, section, 0)
+}
+
+test "in freezing air, the margin is kept from the frost point" {
+  expect winter_plan(-9.7, -10, 85).windows == [hours(1, 10)]
+  frosted = winter_plan(each(-9.8, -11), -10, 85)
+  expect frosted.windows.is_empty() and frosted.earliest == 60
+}
+
+test "it's the dew point that has to be below 0 C for frost, and not the air" {
+  expect winter_plan(-5.6, 5, 40).windows == [hours(1, 10)]
+  expect winter_plan(-5.7, 5, 40).windows.is_empty()
+
+  // The dew point is 9.3 C, where the formula over ice would give 8.1 C.
+  expect winter_plan(10.3, 20, 50).windows == [hours(1, 10)]
+  expect winter_plan(10.2, 20, 50).windows.is_empty()
 }

@@ -25,7 +25,7 @@ pub data Conditions {
   coldest_steel: Celsius,
   warmest_steel: Celsius,
   highest_humidity: Percent,
-  highest_dew_point: Celsius,
+  highest_condensation_point: Celsius,
 }
 
 // A compiled data sheet. Its rows go from cold to hot.
@@ -110,7 +110,7 @@ pub fn Rules.hottest_row(self) -> Row { @rows[@rows.size - 1] }
 pub fn Rules.is_fit_to_paint(self, conditions: Conditions) -> Bool {
   conditions.coldest_steel >= @limits.min_curing
     and conditions.highest_humidity <= @limits.max_humidity
-    and conditions.coldest_steel - @limits.dew_margin >= conditions.highest_dew_point
+    and conditions.coldest_steel - @limits.dew_margin >= conditions.highest_condensation_point
 }
 
 // The rate of the warmest row that the steel was sure to reach, rounded down.

@@ -18,7 +18,7 @@ fn weather(
     coldest_steel: coldest,
     warmest_steel: warmest,
     highest_humidity: humidity,
-    highest_dew_point: dew,
+    highest_condensation_point: dew,
   }
 }
 

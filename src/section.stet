@@ -181,6 +181,17 @@ pub fn Section.records_over(self, limit: Celsius) -> List<Sample> {
   })
 }
 
+// Returns the temperature that the steel has to keep its margin from. That's the dew point, or
+// where that's below 0 C, the frost point, which is the higher of the two.
+pub fn Sample.condensation_point(self) -> Celsius {
+  require -100 <= @air <= 150 and 0 < @humidity <= 100
+  claim result >= @dew_point() and if @dew_point() < 0 { result >= @frost_point() }
+  claim result == @dew_point() or (@dew_point() < 0 and result == @frost_point())
+
+  over_water = @dew_point()
+  if over_water < 0 { max(over_water, @frost_point()) } else { over_water }
+}
+
 pub fn Sample.dew_point(self) -> Celsius {
   require -100 <= @air <= 150 and 0 < @humidity <= 100
 
@@ -188,4 +199,11 @@ pub fn Sample.dew_point(self) -> Celsius {
   claim result == dew.dew_point(@air, @humidity)
 
   dew.dew_point(@air, @humidity)
+}
+
+pub fn Sample.frost_point(self) -> Celsius {
+  require -100 <= @air <= 150 and 0 < @humidity <= 100
+  claim result == dew.frost_point(@air, @humidity)
+
+  dew.frost_point(@air, @humidity)
 }

@@ -60,13 +60,15 @@ pub spec fn is_worst_of(known: Conditions, samples: [Sample]) -> Bool {
     and (any sample in samples { sample.steel == known.coldest_steel })
     and (any sample in samples { sample.steel == known.warmest_steel })
     and (any sample in samples { sample.humidity == known.highest_humidity })
-    and (any sample in samples { sample.dew_point() == known.highest_dew_point })
+    and (any sample in samples {
+      sample.condensation_point() == known.highest_condensation_point
+    })
 }
 
 pub spec fn allows_for(known: Conditions, sample: Sample) -> Bool {
   known.coldest_steel <= sample.steel <= known.warmest_steel
     and sample.humidity <= known.highest_humidity
-    and sample.dew_point() <= known.highest_dew_point
+    and sample.condensation_point() <= known.highest_condensation_point
 }
 
 pub spec fn are_in_order(stretches: [Stretch]) -> Bool {
@@ -163,7 +165,7 @@ fn worst_of(samples: [Sample]) -> Conditions {
     coldest_steel: first.steel,
     warmest_steel: first.steel,
     highest_humidity: first.humidity,
-    highest_dew_point: first.dew_point(),
+    highest_condensation_point: first.condensation_point(),
   }
 
   for at in 1..samples.size {
@@ -175,7 +177,10 @@ fn worst_of(samples: [Sample]) -> Conditions {
       coldest_steel: min(worst.coldest_steel, sample.steel),
       warmest_steel: max(worst.warmest_steel, sample.steel),
       highest_humidity: max(worst.highest_humidity, sample.humidity),
-      highest_dew_point: max(worst.highest_dew_point, sample.dew_point()),
+      highest_condensation_point: max(
+        worst.highest_condensation_point,
+        sample.condensation_point(),
+      ),
     }
   }
 

@@ -57,7 +57,7 @@ test "a stretch has the worse of its two ends" {
     coldest_steel: 8,
     warmest_steel: 30,
     highest_humidity: 100,
-    highest_dew_point: 16.7,
+    highest_condensation_point: 16.7,
   }
 
   expect worst_of([dawn, noon]) == expected and worst_of([noon, dawn]) == expected

@@ -23,13 +23,14 @@ pub spec fn is_within(limits: Limits, stretch: Stretch) -> Bool {
   stretch.conditions is some(known)
     and known.coldest_steel >= limits.min_curing
     and known.highest_humidity <= limits.max_humidity
-    and known.coldest_steel >= known.highest_dew_point + limits.dew_margin
+    and known.coldest_steel >= known.highest_condensation_point + limits.dew_margin
 }
 
 pub spec fn suits(limits: Limits, sample: Sample) -> Bool {
   sample.steel >= limits.min_curing
     and sample.humidity <= limits.max_humidity
     and sample.steel >= sample.dew_point() + limits.dew_margin
+    and if sample.dew_point() < 0 { sample.steel >= sample.frost_point() + limits.dew_margin }
 }
 
 // Returns the fit weather from `from` up to `until`, in order. No two windows touch.

@@ -76,6 +76,7 @@ END
 
 # Says whether steady weather has a window, given the minimum curing temperature, the maximum
 # humidity, and STEEL,AIR,HUMIDITY. The margin is 3 C, and at 100% the dew point is the air's.
+# Air at -8.2 C and 100% has its frost point at -7.2 C.
 verdict() {
   printf '%s\n' "product: Quick" "minimum curing temperature: $1 C" "maximum humidity: $2 %" \
     "dew point margin: 3 C" "at -50 C: 1 min to unlimited" >dist/edge.sheet
@@ -105,7 +106,7 @@ sweep 5 unfit fit fit 5 85 X,-30,50
 sweep -4.1 unfit fit fit -4.1 85 X,-30,50
 sweep 15.3 unfit fit fit 5 100 X,12.3,100
 sweep 12.3 fit fit unfit 5 100 15.3,X,100
-sweep -8.2 fit fit unfit -20 100 -5.2,X,100
+sweep -8.2 fit fit unfit -20 100 -4.2,X,100
 sweep 85.1 fit fit unfit 5 85.1 30,0,X
 sweep 100 fit fit refused 5 100 30,0,X
 sweep 0.1 refused fit fit 5 85 30,0,X

@@ -69,6 +69,14 @@ const lasting_paint = Paint {
   rows: [Row { steel: 4.9, min_wait: 5, max_wait: none }],
 }
 
+// It may go on steel that's cold enough for frost.
+const winter_paint = Paint {
+  min_curing: -5,
+  max_humidity: 85,
+  margin: 0.1,
+  rows: [Row { steel: -5, min_wait: 3, max_wait: 120 }],
+}
+
 // Each wait is counted in these parts, which is exact for all the waits here.
 const whole = 120 * 37 * 41
 const longest_wait = 120
@@ -96,13 +104,14 @@ table Steel | degrees: Celsius {
   baking    | 60
 }
 
-table Air | degrees: Celsius | humidity: Percent | dew: Celsius {
-  dry     | 0                | 50                | -9.2
-  fresh   | 10               | 50                | 0.1
-  damp    | 0                | 85                | -2.2
-  foggy   | 0                | 85.1              | -2.2
-  muggy   | 20               | 60                | 12.0
-  sultry  | 25               | 60                | 16.7
+table Air | degrees: Celsius | humidity: Percent | dew: Celsius | frost: Celsius? {
+  dry     | 0                | 50                | -9.2         | -8.1
+  crisp   | 4                | 50                | -5.5         | -4.8
+  fresh   | 10               | 50                | 0.1          | none
+  damp    | 0                | 85                | -2.2         | -1.9
+  foggy   | 0                | 85.1              | -2.2         | -1.9
+  muggy   | 20               | 60                | 12.0         | none
+  sultry  | 25               | 60                | 16.7         | none
 }
 
 type Choice = Int where 0 <= it <= 4
@@ -201,6 +210,7 @@ fn Paint.is_fit(self, points: [Point]) -> Bool {
     steel.degrees >= @min_curing
       and air.humidity <= @max_humidity
       and steel.degrees >= air.dew + @margin
+      and steel.degrees >= (air.frost else air.dew) + @margin
   }))
 }
 
@@ -306,7 +316,7 @@ test "a plan agrees with the model for any sheet" (
 }
 
 test "a plan agrees with the model for every change of weather" {
-  paint = each(quick_paint, awkward_paint, lasting_paint)
+  paint = each(quick_paint, awkward_paint, lasting_paint, winter_paint)
   for first in Steel.all {
     for second in Steel.all {
       for air in Air.all {
