@@ -7,7 +7,7 @@ import ./src/curing { has_come, knowing_less_never_helps, progress_keeps_to_the_
 import ./src/rules { Conditions, Rules }
 import ./src/section { Sample, Section }
 import ./src/timeline {
-  Stretch, describes, evidence, evidence_is_in_order, is_stretch_between, is_worst_of,
+  Stretch, describes, evidence, evidence_is_in_order, is_weather_between, is_worst_of,
 }
 import ./src/windows { covers }
 
@@ -69,16 +69,29 @@ pub proof fn silence_is_an_outage(patchy: Section, full: Section, now: Int, from
   claim is_outage(patchy, full, now)
 }
 
-// If records go missing and leave gaps, the coat is ready no sooner and needs sanding no later,
-// and no minute is offered that wouldn't have been.
+// No record that's missing was hotter than the sheet's hottest row.
+pub spec fn keeps_hot_records(rules: Rules, patchy: Section, full: Section) -> Bool {
+  limit = rules.hottest_row().steel
+  (every reading in full.readings.samples {
+    reading.steel <= limit or patchy.readings.samples.has(reading)
+  })
+    and every point in full.forecast.samples {
+      point.steel <= limit or patchy.forecast.samples.has(point)
+    }
+}
+
+// If records go missing and leave gaps, the coat is ready no sooner. Unless one was hotter than the
+// sheet, it also needs sanding no later, and no minute is offered that wouldn't have been.
 pub proof fn lost_records_never_help(rules: Rules, full: Section, patchy: Section, now: Int) {
   require full.makes_sense(now) and patchy.makes_sense(now) and is_outage(patchy, full, now)
 
   claim if plan(rules, full, now) returns informed and plan(rules, patchy, now) returns guessed {
     (if guessed.earliest is some(late) { has_come(informed.earliest, late) })
-      and (if informed.latest is some(late) { has_come(guessed.latest, late) })
-      and every minute: Int {
-        if covers(guessed.windows, minute) { covers(informed.windows, minute) }
+      and if keeps_hot_records(rules, patchy, full) {
+        (if informed.latest is some(late) { has_come(guessed.latest, late) })
+          and every minute: Int {
+            if covers(guessed.windows, minute) { covers(informed.windows, minute) }
+          }
       }
   }
 
@@ -91,7 +104,7 @@ pub proof fn lost_records_never_help(rules: Rules, full: Section, patchy: Sectio
       prove has_come(informed.earliest, late)
     }
 
-    if informed.latest is some(late) {
+    if informed.latest is some(late) and keeps_hot_records(rules, patchy, full) {
       knowing_less_never_helps(rules, more, less, full.coated_at, late + 1)
       prove has_come(guessed.latest, late)
     }

@@ -4,10 +4,10 @@
 must only panic explicitly
 
 import ./src/curing { aged, cured, has_come }
-import ./src/rules { Conditions, Rules, whole_wait }
+import ./src/rules { Exposure, Rules, whole_wait }
 import ./src/section { BadInput, Sample, Section }
 import ./src/sheet
-import ./src/timeline { Stretch, conditions_at, count_minutes }
+import ./src/timeline { Stretch, count_minutes, exposure_at }
 import ./src/units { Celsius, Minute, Time, end_of_time }
 import ./src/windows { Window, covers, fit_windows, is_fit_at, fit_by_every_record, suits }
 
@@ -41,8 +41,9 @@ pub data Plan {
   gap_minutes: Int,
 
   // The minutes from the last coat until `latest` when the steel was, or is forecast to be, hotter
-  // than the sheet's hottest row. They count as that row, so with any, `latest` may be too late.
-  // Of a gap, only the minutes that have such a record are counted.
+  // than the sheet's hottest row. They age by a rule of thumb, which halves that row's maximum wait
+  // for each 10 C or part of 10 C over it. A row from the paint's maker is better. Of a gap, only
+  // the minutes that have such a record are counted.
   hot_minutes: Int,
 }
 
@@ -90,7 +91,7 @@ export fn plan(rules: Rules, section: Section, now: Minute) -> Plan fails BadInp
   // A hole in the records is a gap, wherever now falls, so it neither cures nor has a window.
   claim if succeeds {
     every minute: Int {
-      is_known = conditions_at(timeline.stretches(section, now), minute) is not none
+      is_known = exposure_at(timeline.stretches(section, now), minute) is :known(_)
       if is_known or covers(result.windows, minute) { section.has_records_around(minute) }
     }
   }
@@ -147,7 +148,7 @@ export fn plan(rules: Rules, section: Section, now: Minute) -> Plan fails BadInp
 
   // The stretches that have conditions are the only ones that can cure or have a window.
   prove every minute: Int {
-    if conditions_at(stretches, minute) is not none or covers(windows, minute) {
+    if exposure_at(stretches, minute) is :known(_) or covers(windows, minute) {
       section.has_records_around(minute)
     }
   } by {
@@ -177,7 +178,7 @@ export fn plan(rules: Rules, section: Section, now: Minute) -> Plan fails BadInp
     earliest,
     latest,
     cured_percent: curing.cured_percent(rules, stretches, coated_at, now),
-    gap_minutes: count_minutes(stretches, coated_at, now, conditions => conditions is none),
+    gap_minutes: count_minutes(stretches, coated_at, now, exposure => exposure is :gap(_)),
     hot_minutes: minutes_over(rules.hottest_row().steel, section, stretches, deadline),
   }
 }
@@ -195,7 +196,7 @@ fn minutes_over(limit: Celsius, section: Section, weather: [Stretch], deadline: 
   }
 
   coated_at = section.coated_at
-  in_stretches = count_minutes(weather, coated_at, deadline, known => is_over(limit, known))
+  in_stretches = count_minutes(weather, coated_at, deadline, each => is_over(limit, each))
 
   // Even in a gap, a record speaks for its own minute.
   records = section.records_over(limit)
@@ -206,14 +207,14 @@ fn minutes_over(limit: Celsius, section: Section, weather: [Stretch], deadline: 
     }
 
     if not coated_at <= record.at < deadline { continue }
-    if not is_over(limit, timeline.stretch_at(weather, record.at).conditions) { in_gaps += 1 }
+    if not is_over(limit, timeline.stretch_at(weather, record.at).exposure) { in_gaps += 1 }
   }
 
   in_stretches + in_gaps
 }
 
-fn is_over(limit: Celsius, conditions: Conditions?) -> Bool {
-  conditions is some(known) and known.warmest_steel > limit
+fn is_over(limit: Celsius, exposure: Exposure) -> Bool {
+  exposure is :known(known) and known.warmest_steel > limit
 }
 
 fn verdict_for(windows: [Window], latest: Minute?, now: Minute, forecast_end: Minute) -> Verdict {

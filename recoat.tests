@@ -178,22 +178,123 @@ test "a paint with no maximum wait never needs sanding" {
   expect found.windows == [hours(9000, 9005)] and found.latest is none
 }
 
-test "steel that's hotter than the sheet counts as its hottest row, and is reported" {
+// The air is 25 C and 40%.
+fn summer(first: Int, last: Int, steel: Celsius) -> List<Sample> {
+  dry(first, last, steel).map(sample => Sample { ..sample, air: 25, humidity: 40 })
+}
+
+fn topcoat() -> Rules { paint_with("at 10 C: 24 h to 14 d\nat 40 C: 2 h to 32 h") }
+
+test "the maximum wait halves for each 10 C, or part of 10 C, over the hottest row" {
+  (steel, end) = each<(Celsius, Int)>((40, 32), (40.1, 16), (50, 16), (50.1, 8), (65, 4))
+  expect plan_at(0, summer(0, 40, steel), topcoat()).windows == [hours(2, end)]
+}
+
+test "on very hot steel, the maximum wait runs out before the coat is ready" {
+  found = plan_at(0, summer(0, 40, 80), topcoat())
+  expect found.earliest == 120 and found.latest == 120
+  expect found.windows.is_empty() and found.verdict == :will_need_sanding
+
+  hottest = plan_at(0, summer(0, 40, 150), topcoat())
+  expect hottest.earliest == 120 and hottest.latest == 1
+  expect hottest.windows.is_empty() and hottest.verdict == :will_need_sanding
+}
+
+test "a hot spell uses up its share of the maximum wait, and is reported" {
+  found = plan_at(0, summer(0, 3, 55) + summer(4, 40, 40), topcoat())
+  expect found.windows == [hours(2, 20)] and found.hot_minutes == 4 * hour
+}
+
+test "hot minutes are counted up to the shortened latest time" {
   found = plan_at(0, dry(0, 2, 60) + dry(3, 100, 25))
-  expect found.windows == [hours(4, 24)] and found.hot_minutes == 3 * hour
+  expect found.windows.is_empty() and found.latest == 90 and found.hot_minutes == 90
+}
+
+test "an unlimited wait stays unlimited on hot steel" {
+  rules = paint_with("at 10 C: 24 h to unlimited\nat 40 C: 2 h to unlimited")
+  found = plan_at(0, summer(0, 40, 80), rules)
+  expect found.windows == [hours(2, 40)] and found.latest is none
+}
+
+// Plans for hour 10, with 30 C forecast for each hour from 11 to 40 after any other points.
+fn plan_after_gap(readings: [Sample], points: [Sample] = []) -> Plan {
+  forecast = points + summer(11, 40, 30)
+  section = Section {
+    coated_at: 0,
+    readings: Series { samples: readings, max_spacing: hour },
+    forecast: Series { samples: forecast, max_spacing: hour },
+  }
+
+  plan(topcoat(), section, 10 * hour)
+}
+
+test "a whole gap ages as a hot record at either end does" {
+  expect plan_after_gap(summer(0, 0, 30) + summer(10, 10, 30)).latest == 1920
+
+  (first, last) = each<(Celsius, Celsius)>((55, 30), (30, 55), (45, 55), (55, 45))
+  found = plan_after_gap(summer(0, 0, first) + summer(10, 10, last))
+  expect found.latest == 480 and found.verdict == :sand_first
+}
+
+test "a whole gap ages as a hot forecast point inside it does, until a reading overrules that" {
+  found = plan_after_gap(summer(0, 0, 30), summer(5, 5, 55))
+  expect found.latest == 480 and found.verdict == :sand_first
+
+  overruling = each(5, 10)
+  readings = summer(0, 0, 30) + summer(overruling, overruling, 30)
+  expect plan_after_gap(readings, summer(5, 5, 55)).latest == 1920
+}
+
+test "a hot record from before the coat still ages the gap that follows it" {
+  found = plan_after_gap(summer(-3, -3, 55) + summer(10, 10, 30))
+  expect found.latest == 480 and found.hot_minutes == 0
+  expect plan_after_gap([], summer(-3, -3, 55)).latest == 480
+
+  // A cooler reading ends that gap.
+  expect plan_after_gap(summer(-3, -3, 55) + summer(-1, -1, 30)).latest == 1920
+}
+
+test "the time before the first record, and after the last, ages as that record does" {
+  expect plan_at(each(0, 10), summer(10, 10, 55) + summer(11, 40, 30), topcoat()).latest == 480
+
+  // Two hours use a sixteenth of the wait, and the rest goes four times as fast.
+  expect plan_at(each(0, 9), summer(0, 2, 30) + summer(3, 3, 55), topcoat()).latest == 120 + 450
+}
+
+test "a hot forecast point at either end of time ages the one gap that there is" {
+  forecast = [Sample { at: each(-end_of_time, end_of_time), steel: 55, air: 25, humidity: 40 }]
+  section = Section {
+    coated_at: 0,
+    readings: Series { samples: [], max_spacing: hour },
+    forecast: Series { samples: forecast, max_spacing: hour },
+  }
+
+  expect plan(topcoat(), section, each(0, end_of_time)).latest == 480
 }
 
 test "a record that's hotter than the sheet is reported even with a gap on each side" {
+  lasting = paint_with("at 25 C: 4 h to 32 d")
   samples = dry(0, 1, 25) + dry(3, 3, 75) + dry(5, 5, 75) + dry(7, 100, 25)
-  expect plan_at(each(0, 4, 12), samples).hot_minutes == 2
+  now_hour = each(0, 4, 12)
+  expect plan_at(now_hour, samples, lasting).hot_minutes == 2
+
+  // The primer's maximum wait runs out in the gap before them, so they come too late to count.
+  found = plan_at(now_hour, samples)
+  expect found.latest == 103 and found.hot_minutes == 0
 
   // The reading is stale, so the point that has come due is in a gap.
-  expect plan_with_point_at_660(690, Sample { ..wet_at_660, steel: 75 }).hot_minutes == 1
+  point = Sample { ..wet_at_660, steel: 75 }
+  expect plan_with_point_at_660(690, point, rules: lasting).hot_minutes == 1
 }
 
 test "a wait that has to be rounded loses a minute at each end, on the safe side" {
-  found = plan_at(0, dry(0, 100, 20), paint_with("at 5 C: 37 h to 41 h"))
+  found = plan_at(0, dry(0, 100, 20), paint_with("at 20 C: 37 h to 41 h"))
   expect found.windows == [Window { start: 37 * hour + 1, end: 41 * hour - 1 }]
+}
+
+test "a halved wait that has to be rounded loses a minute too" {
+  // Five halvings of 36 hours leave 67 minutes.
+  expect plan_at(0, dry(0, 100, 55), paint_with("at 5 C: 1 h to 36 h")).latest == 66
 }
 
 test "weather from before the coat counts for nothing" {

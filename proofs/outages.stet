@@ -12,10 +12,10 @@ proof fn only_leaves_gaps(
 ) {
   require patchy.makes_sense(now) and full.makes_sense(now) and is_outage(patchy, full, now)
   require describes(guessed, patchy, now) and describes(informed, full, now)
-  claim every each in guessed { each.conditions is none or informed.has(each) }
+  claim every each in guessed { each.exposure is :gap(_) or informed.has(each) }
 
   prove every at in 0..guessed.size {
-    if guessed[at].conditions is not none { informed.has(guessed[at]) }
+    if guessed[at].exposure is :known(_) { informed.has(guessed[at]) }
   } by {
     stretch_survives(patchy, full, now, guessed, informed, at)
   }
@@ -31,7 +31,7 @@ proof fn stretch_survives(
 ) {
   require patchy.makes_sense(now) and full.makes_sense(now) and is_outage(patchy, full, now)
   require describes(guessed, patchy, now) and describes(informed, full, now)
-  require 0 <= at < guessed.size and guessed[at].conditions is not none
+  require 0 <= at < guessed.size and guessed[at].exposure is :known(_)
   claim informed.has(guessed[at])
 
   kept = evidence(patchy, now)
@@ -74,7 +74,8 @@ proof fn none_lost_within(
     and evidence(patchy, now).has(b)
     and evidence(full, now).has(sample)
   require a.is_possible() and b.is_possible()
-  require is_stretch_between(stretch, a, b, patchy, now) and stretch.conditions is not none
+  require is_weather_between(stretch.conditions(), a, b, patchy, now)
+    and stretch.exposure is :known(_)
   require every point in full.forecast.samples {
     if a.at < point.at < b.at { patchy.forecast.samples.has(point) }
   }
@@ -99,16 +100,16 @@ proof fn same_stretch(
     if a.at < point.at < b.at { patchy.forecast.samples.has(point) }
   }
 
-  require is_stretch_between(guessed, a, b, patchy, now)
-  require is_stretch_between(informed, a, b, full, now)
-  claim guessed.conditions == informed.conditions
+  require is_weather_between(guessed.conditions(), a, b, patchy, now)
+  require is_weather_between(informed.conditions(), a, b, full, now)
+  claim guessed.conditions() == informed.conditions()
 
   // Both take the worst of the same records.
   kept = [a, b] + patchy.forecast.samples.filter(point => a.at < point.at <= now < b.at)
   all = [a, b] + full.forecast.samples.filter(point => a.at < point.at <= now < b.at)
   prove every record in kept { all.has(record) }
   prove every record in all { kept.has(record) }
-  if guessed.conditions is some(less) and informed.conditions is some(more) {
+  if guessed.exposure is :known(less) and informed.exposure is :known(more) {
     same_worst(less, more, kept, all)
   }
 }

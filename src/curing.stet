@@ -3,19 +3,19 @@
 import ./progress { Run, total }
 import ./rules {
   Rules, coldest_row_ages_slowest, fastest_aging, gap_is_the_worst_case, hottest_row_cures_fastest,
-  slowest_curing, whole_wait,
+  is_gap_over, slowest_curing, whole_wait,
 }
-import ./timeline { Stretch, are_in_order, conditions_at, cover_all_time }
+import ./timeline { Stretch, are_in_order, cover_all_time, exposure_at }
 import ./units { Time, end_of_time }
 
 // How much of the minimum wait passes between two times, at the least.
 pub spec fn cured(rules: Rules, weather: [Stretch], from: Int, until: Int) -> Int {
-  weather.sum(each => slowest_curing(rules, each.conditions) * overlap(each, from, until))
+  weather.sum(each => slowest_curing(rules, each.exposure) * overlap(each, from, until))
 }
 
 // How much of the maximum wait passes between two times, at the most.
 pub spec fn aged(rules: Rules, weather: [Stretch], from: Int, until: Int) -> Int {
-  weather.sum(each => fastest_aging(rules, each.conditions) * overlap(each, from, until))
+  weather.sum(each => fastest_aging(rules, each.exposure) * overlap(each, from, until))
 }
 
 spec fn overlap(stretch: Stretch, from: Int, until: Int) -> Int {
@@ -65,7 +65,7 @@ fn curing_runs(rules: Rules, weather: [Stretch]) -> List<Run> {
   weather.map(each => Run {
     start: each.start,
     end: each.end,
-    rate: rules.curing_rate(each.conditions),
+    rate: rules.curing_rate(each.exposure),
   })
 }
 
@@ -79,14 +79,14 @@ fn aging_runs(rules: Rules, weather: [Stretch]) -> List<Run> {
   weather.map(each => Run {
     start: each.start,
     end: each.end,
-    rate: rules.aging_rate(each.conditions),
+    rate: rules.aging_rate(each.exposure),
   })
 }
 
 // The minutes between two times when the steel is known to have been warm enough to cure.
 spec fn warm_minutes(rules: Rules, weather: [Stretch], from: Int, until: Int) -> Int {
   weather.sum(each => {
-    is_warm = each.conditions is some(known) and known.coldest_steel >= rules.limits.min_curing
+    is_warm = each.exposure is :known(known) and known.coldest_steel >= rules.limits.min_curing
     if is_warm { overlap(each, from, until) } else { 0 }
   })
 }
@@ -104,11 +104,12 @@ pub proof fn only_warm_time_cures(rules: Rules, weather: [Stretch], from: Int, u
 
   if weather.last() is some(last) {
     only_warm_time_cures(rules, weather[..weather.size - 1], from, until)
-    hottest_row_cures_fastest(rules, last.conditions)
+    hottest_row_cures_fastest(rules, last.exposure)
   }
 }
 
-// If any stretches become gaps, the coat is ready no sooner, and needs sanding no later.
+// If any stretches become gaps, the coat is ready no sooner. It needs sanding no later either, if
+// each gap still has any heat that was beyond the sheet.
 pub proof fn gaps_never_help(
   rules: Rules,
   full: [Stretch],
@@ -118,15 +119,24 @@ pub proof fn gaps_never_help(
 ) {
   require patchy.size == full.size
   require every i in 0..full.size {
-    patchy[i] == full[i] or patchy[i] == Stretch { ..full[i], conditions: none }
+    patchy[i] == full[i]
+      or (patchy[i].exposure is :gap(_)
+        and patchy[i] == Stretch { ..full[i], exposure: patchy[i].exposure })
+  }
+
+  spec keeps_heat = every i in 0..full.size {
+    patchy[i] == full[i] or is_gap_over(rules, patchy[i].exposure, full[i].exposure)
   }
 
   claim cured(rules, patchy, from, until) <= cured(rules, full, from, until)
-  claim aged(rules, patchy, from, until) >= aged(rules, full, from, until)
+  claim if keeps_heat {
+    aged(rules, patchy, from, until) >= aged(rules, full, from, until)
+  }
 
   if full.last() is some(last) {
     gaps_never_help(rules, full[..full.size - 1], patchy[..full.size - 1], from, until)
-    if last.conditions is some(known) { gap_is_the_worst_case(rules, known) }
+    guessed = patchy[full.size - 1].exposure
+    if guessed is :gap(_) { gap_is_the_worst_case(rules, guessed, last.exposure) }
   }
 }
 
@@ -135,14 +145,14 @@ proof fn one_more_minute(rules: Rules, weather: [Stretch], from: Int, minute: In
   require are_in_order(weather) and every each in weather { each.start <= each.end }
 
   spec is_counted = minute >= from and any each in weather { each.start <= minute < each.end }
-  spec conditions = conditions_at(weather, minute)
+  spec exposure = exposure_at(weather, minute)
 
   claim cured(rules, weather, from, minute + 1)
     == cured(rules, weather, from, minute)
-      + if is_counted { slowest_curing(rules, conditions) } else { 0 }
+      + if is_counted { slowest_curing(rules, exposure) } else { 0 }
   claim aged(rules, weather, from, minute + 1)
     == aged(rules, weather, from, minute)
-      + if is_counted { fastest_aging(rules, conditions) } else { 0 }
+      + if is_counted { fastest_aging(rules, exposure) } else { 0 }
 
   if weather.last() is some(last) {
     one_more_minute(rules, weather[..weather.size - 1], from, minute)
@@ -159,6 +169,14 @@ proof fn every_minute_is_covered(weather: [Stretch], minute: Int) {
   }
 }
 
+// Each gap in `patchy` still has any heat beyond the sheet that `full` has for the same minutes.
+pub spec fn gaps_keep_heat(rules: Rules, patchy: [Stretch], full: [Stretch]) -> Bool {
+  every minute: Int {
+    guessed = exposure_at(patchy, minute)
+    guessed is :known(_) or is_gap_over(rules, guessed, exposure_at(full, minute))
+  }
+}
+
 // The same holds if a gap takes the place of several stretches, as when readings go missing.
 pub proof fn knowing_less_never_helps(
   rules: Rules,
@@ -168,9 +186,12 @@ pub proof fn knowing_less_never_helps(
   until: Int,
 ) {
   require cover_all_time(full) and cover_all_time(patchy)
-  require every each in patchy { each.conditions is none or full.has(each) }
+  require every each in patchy { each.exposure is :gap(_) or full.has(each) }
   claim cured(rules, patchy, from, until) <= cured(rules, full, from, until)
-  claim aged(rules, patchy, from, until) >= aged(rules, full, from, until)
+  claim if gaps_keep_heat(rules, patchy, full) {
+    aged(rules, patchy, from, until) >= aged(rules, full, from, until)
+  }
+
   decreases until - from
 
   if until > from {
@@ -179,9 +200,11 @@ pub proof fn knowing_less_never_helps(
     one_more_minute(rules, full, from, minute)
     one_more_minute(rules, patchy, from, minute)
     if minute < end_of_time { every_minute_is_covered(patchy, minute) }
-    prove conditions_at(patchy, minute) is none
-      or conditions_at(patchy, minute) == conditions_at(full, minute)
-    if conditions_at(full, minute) is some(known) { gap_is_the_worst_case(rules, known) }
+    guessed = exposure_at(patchy, minute)
+    prove guessed is :gap(_) or guessed == exposure_at(full, minute)
+    if guessed is :gap(_) {
+      gap_is_the_worst_case(rules, guessed, exposure_at(full, minute))
+    }
   } else {
     // No time has passed.
     prove cured(rules, patchy, from, until) == 0
@@ -205,7 +228,7 @@ pub proof fn progress_keeps_to_the_sheet(rules: Rules, weather: [Stretch], from:
     progress_keeps_to_the_sheet(rules, weather, from, minute)
     one_more_minute(rules, weather, from, minute)
     every_minute_is_covered(weather, minute)
-    hottest_row_cures_fastest(rules, conditions_at(weather, minute))
-    coldest_row_ages_slowest(rules, conditions_at(weather, minute))
+    hottest_row_cures_fastest(rules, exposure_at(weather, minute))
+    coldest_row_ages_slowest(rules, exposure_at(weather, minute))
   }
 }

@@ -23,9 +23,20 @@ pub data Limits { min_curing: Temperature, max_humidity: Humidity, dew_margin: M
 // The extremes of the weather over a stretch of time.
 pub data Conditions {
   coldest_steel: Celsius,
-  warmest_steel: Celsius,
+  warmest_steel: Temperature,
   highest_humidity: Percent,
   highest_condensation_point: Celsius,
+}
+
+// What the records say of a stretch of time. Of a gap, they only give the hottest steel at its ends
+// or inside it, which is none if there are no records at all.
+pub type Exposure = known(Conditions) | gap(Temperature?)
+
+pub fn Exposure.warmest_steel(self) -> Temperature? {
+  match self {
+    :known(known) => known.warmest_steel
+    :gap(hottest) => hottest
+  }
 }
 
 // A compiled data sheet. Its rows go from cold to hot.
@@ -57,51 +68,62 @@ pub fn Rules.new(take product: Text, limits: Limits, take rows: List<Row>) -> Ru
 // Returns the paint's name, which lasts as long as the rules do.
 export fn Rules.product_name(self) -> Str { @product }
 
-// Returns how much of the minimum wait passes in a minute, at the slowest. In a gap the conditions
-// are none, and it may have been too cold to cure.
-pub fn Rules.curing_rate(self, conditions: Conditions?) -> Rate {
-  claim result == slowest_curing(self, conditions)
+// Returns how much of the minimum wait passes in a minute, at the slowest. In a gap it may have
+// been too cold to cure.
+pub fn Rules.curing_rate(self, exposure: Exposure) -> Rate {
+  claim result == slowest_curing(self, exposure)
 
   // Time in a gap, or below the minimum curing temperature, never counts.
   claim if result > 0 {
-    conditions is some(known) and known.coldest_steel >= @limits.min_curing
+    exposure is :known(known) and known.coldest_steel >= @limits.min_curing
   }
 
   // The paint never cures faster than the sheet promises for a temperature that the steel kept to.
-  claim if result > 0 and conditions is some(known) {
+  claim if result > 0 and exposure is :known(known) {
     any row in @rows {
       row.steel <= known.coldest_steel and result * row.min_wait <= whole_wait
     }
   }
 
-  steel = conditions?.coldest_steel else return 0
+  :known(known) = exposure else return 0
+  steel = known.coldest_steel
   if steel < @limits.min_curing { return 0 }
 
   row = @rows.last_where(row => row.steel <= steel) else return 0
   whole_wait / row.min_wait
 }
 
-// Returns how much of the maximum wait passes in a minute, at the fastest. In a gap the conditions
-// are none, and it may have been as hot as the sheet goes.
-pub fn Rules.aging_rate(self, conditions: Conditions?) -> Rate {
-  claim result == fastest_aging(self, conditions)
+// Returns how much of the maximum wait passes in a minute, at the fastest. In a gap it may have
+// been as hot as the sheet goes, or as any of the gap's records.
+pub fn Rules.aging_rate(self, exposure: Exposure) -> Rate {
+  claim result == fastest_aging(self, exposure)
 
   // The paint never ages more slowly than the sheet says for a temperature that the steel reached.
   claim every row in @rows {
-    if row.max_wait is some(wait) and (conditions?.warmest_steel else row.steel) >= row.steel {
-      result * wait >= whole_wait
-    }
+    is_reached = if exposure is :known(known) { known.warmest_steel >= row.steel }
+    if row.max_wait is some(wait) and is_reached { result * wait >= whole_wait }
   }
 
   proof rows_are_ordered(@rows)
 
-  row = match conditions {
-    some(known) => @rows.first_where(row => row.steel >= known.warmest_steel) else @hottest_row()
-    none => @hottest_row()
+  steel = match exposure {
+    :known(known) => known.warmest_steel
+    :gap(some(recorded)) => max(recorded, @hottest_row().steel)
+    :gap(none) => @hottest_row().steel
   }
 
+  row = @rows.first_where(row => row.steel >= steel) else @hottest_row()
   wait = row.max_wait else return 0
-  whole_wait.ceil_div(wait)
+  whole_wait.ceil_div(shortened(wait, row.steel, steel))
+}
+
+// The painters' rule of thumb: a row's maximum wait halves for each 10 C, or part of 10 C, by which
+// the steel is hotter than the row.
+fn shortened(wait: Wait, row_steel: Temperature, steel: Temperature) -> Wait {
+  claim result == halved(wait, steel.units - row_steel.units)
+
+  if steel <= row_steel { return wait }
+  max(1, wait >> (steel.units - row_steel.units).ceil_div(100))
 }
 
 pub fn Rules.hottest_row(self) -> Row { @rows[@rows.size - 1] }
@@ -114,10 +136,10 @@ pub fn Rules.is_fit_to_paint(self, conditions: Conditions) -> Bool {
 }
 
 // The rate of the warmest row that the steel was sure to reach, rounded down.
-pub spec fn slowest_curing(rules: Rules, conditions: Conditions?) -> Int {
+pub spec fn slowest_curing(rules: Rules, exposure: Exposure) -> Int {
   claim 0 <= result <= whole_wait
 
-  known = conditions else return 0
+  :known(known) = exposure else return 0
   at = rules.rows.find_last_where(row => row.steel <= known.coldest_steel) else return 0
   if known.coldest_steel >= rules.limits.min_curing {
     whole_wait / rules.rows[at].min_wait
@@ -126,33 +148,58 @@ pub spec fn slowest_curing(rules: Rules, conditions: Conditions?) -> Int {
   }
 }
 
-// The rate of the coldest row that the steel was sure not to pass, or of the last, rounded up.
-pub spec fn fastest_aging(rules: Rules, conditions: Conditions?) -> Int {
+// The rate of the coldest row that the steel was sure not to pass, rounded up. If it may have
+// passed them all, it's that of the last row's wait, halved for how far.
+pub spec fn fastest_aging(rules: Rules, exposure: Exposure) -> Int {
   claim 0 <= result <= whole_wait
 
-  at = rules.rows.find_where(row => conditions is some(known) and known.warmest_steel <= row.steel)
-  wait = rules.rows[at else (rules.rows.size - 1)].max_wait else return 0
+  hottest = rules.hottest_row().steel
+  recorded = exposure.warmest_steel() else hottest
+  steel = if exposure is :gap(_) and recorded < hottest { hottest } else { recorded }
+  row = rules.rows[rules.rows.find_where(row => steel <= row.steel) else (rules.rows.size - 1)]
+  longest = row.max_wait else return 0
+  wait = halved(longest, steel.units - row.steel.units)
   (whole_wait + wait - 1) / wait
 }
 
-// No weather cures more slowly than a gap, and none ages faster.
-pub proof fn gap_is_the_worst_case(rules: Rules, known: Conditions) {
-  claim slowest_curing(rules, none) <= slowest_curing(rules, known)
-  claim fastest_aging(rules, none) >= fastest_aging(rules, known)
+// What's left of a wait on steel that's this many tenths of a degree hotter than its row.
+pub spec fn halved(wait: Wait, tenths_over: Int) -> Int {
+  claim 1 <= result <= wait
+  decreases tenths_over
 
-  // A gap ages as the hottest row, and no row waits less.
+  if tenths_over <= 0 { wait } else { max(1, halved(wait, tenths_over - 100) / 2) }
+}
+
+// It's a gap, and it has a record as hot as the other's steel if that's hotter than the sheet.
+pub spec fn is_gap_over(rules: Rules, gap: Exposure, other: Exposure) -> Bool {
+  gap is :gap(hottest)
+    and if other.warmest_steel() is some(steel) and steel > rules.hottest_row().steel {
+      hottest is some(recorded) and recorded >= steel
+    }
+}
+
+// No weather cures more slowly than a gap. None ages faster, unless it's hotter than both the sheet
+// and the gap's records.
+pub proof fn gap_is_the_worst_case(rules: Rules, gap: Exposure, other: Exposure) {
+  require gap is :gap(_)
+  claim slowest_curing(rules, gap) <= slowest_curing(rules, other)
+  claim if is_gap_over(rules, gap, other) {
+    fastest_aging(rules, gap) >= fastest_aging(rules, other)
+  }
+
+  // A gap ages at least as the hottest row, and no row waits less.
   rows_are_ordered(rules.rows)
 }
 
-pub proof fn hottest_row_cures_fastest(rules: Rules, conditions: Conditions?) {
-  claim slowest_curing(rules, conditions) * rules.rows[rules.rows.size - 1].min_wait <= whole_wait
+pub proof fn hottest_row_cures_fastest(rules: Rules, exposure: Exposure) {
+  claim slowest_curing(rules, exposure) * rules.rows[rules.rows.size - 1].min_wait <= whole_wait
 
   rows_are_ordered(rules.rows)
 }
 
-pub proof fn coldest_row_ages_slowest(rules: Rules, conditions: Conditions?) {
+pub proof fn coldest_row_ages_slowest(rules: Rules, exposure: Exposure) {
   claim if rules.rows[0].max_wait is some(longest) {
-    fastest_aging(rules, conditions) * longest >= whole_wait
+    fastest_aging(rules, exposure) * longest >= whole_wait
   }
 }
 

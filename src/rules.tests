@@ -10,7 +10,7 @@ fn primer() -> Rules {
 
 fn weather(
   coldest: Celsius,
-  warmest: Celsius,
+  warmest: Temperature,
   humidity: Percent = 50,
   dew: Celsius = -10,
 ) -> Conditions {
@@ -26,8 +26,13 @@ fn wait_at(rate: Rate) -> Int? {
   if rate == 0 { none } else { whole_wait / rate }
 }
 
-fn min_wait(coldest: Celsius) -> Int? { wait_at(primer().curing_rate(weather(coldest, 99))) }
-fn max_wait(warmest: Celsius) -> Int? { wait_at(primer().aging_rate(weather(-99, warmest))) }
+fn min_wait(coldest: Celsius) -> Int? {
+  wait_at(primer().curing_rate(:known(weather(coldest, 99))))
+}
+
+fn max_wait(warmest: Temperature) -> Int? {
+  wait_at(primer().aging_rate(:known(weather(-99, warmest))))
+}
 
 test min_wait {
   4.9  => none
@@ -44,18 +49,36 @@ test max_wait {
   0.1  => some(10_080)
   15   => some(10_080)
   15.1 => some(4320)
-  60   => some(4320)
+  25   => some(4320)
+  25.1 => some(2160)
+  35   => some(2160)
+  35.1 => some(1080)
+  60   => some(270)
+  85.1 => some(33)
+  135  => some(2)
+  150  => some(1)
+}
+
+test "the longest wait comes down to a minute across the whole range of temperatures" {
+  longest = 100 * 365 * 24 * 60
+  expect shortened(longest, -100, 140) == 3 and shortened(longest, -100, 150) == 1
 }
 
 test "a gap doesn't cure, and ages as the hottest row does" {
-  expect primer().curing_rate(none) == 0
-  expect wait_at(primer().aging_rate(none)) == 4320
+  gap: Exposure = :gap(each<Temperature?>(none, -30, 15, 25))
+  expect primer().curing_rate(gap) == 0
+  expect wait_at(primer().aging_rate(gap)) == 4320
+}
+
+test "a gap with a record that's hotter than the sheet ages as that record does" {
+  expect primer().curing_rate(:gap(25.1)) == 0
+  expect wait_at(primer().aging_rate(:gap(25.1))) == 2160
 }
 
 test "steel that's colder than every row doesn't cure, but it does age" {
   rules = Rules("Primer", limits, [Row { steel: 10, min_wait: 60, max_wait: 600 }])
-  expect rules.curing_rate(weather(9.9, 9.9)) == 0
-  expect wait_at(rules.aging_rate(weather(-20, -20))) == 600
+  expect rules.curing_rate(:known(weather(9.9, 9.9))) == 0
+  expect wait_at(rules.aging_rate(:known(weather(-20, -20)))) == 600
 }
 
 test "weather that's just at each limit is fit for painting, and no worse" {

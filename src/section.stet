@@ -175,10 +175,17 @@ pub fn Section.records_over(self, limit: Celsius) -> List<Sample> {
     if @is_current(sample) and sample.steel > limit { result.has(sample) }
   }
 
-  last_reading = @readings.samples.last()
-  @readings.samples.filter(reading => reading.steel > limit) + @forecast.samples.filter(point => {
-    point.steel > limit and not (last_reading is some(reading) and reading.at >= point.at)
-  })
+  @readings.samples.filter(reading => reading.steel > limit)
+    + @forecast.samples.filter(point => point.steel > limit and not @overrules(point))
+}
+
+// Returns the forecast points for now or earlier that no reading has overruled.
+pub fn Section.come_due(self, now: Minute) -> List<Sample> {
+  @forecast.samples.filter(point => point.at <= now and not @overrules(point))
+}
+
+fn Section.overrules(self, point: Sample) -> Bool {
+  @readings.samples.last() is some(reading) and reading.at >= point.at
 }
 
 // Returns the temperature that the steel has to keep its margin from. That's the dew point, or

@@ -1,11 +1,16 @@
 // Joins a section's readings and forecast into one account of the weather at every minute.
 
-import ./rules { Conditions }
+import ./rules { Conditions, Exposure }
 import ./section { Sample, Section, are_sound }
-import ./units { Time, end_of_time }
+import ./units { Temperature, Time, end_of_time }
 
-// The minutes from `start` up to, but not including, `end`. In a gap the conditions are none.
-pub data Stretch { start: Time, end: Time, conditions: Conditions? }
+// The minutes from `start` up to, but not including, `end`.
+pub data Stretch { start: Time, end: Time, exposure: Exposure }
+
+// In a gap the conditions are none.
+pub fn Stretch.conditions(self) -> Conditions? {
+  if @exposure is :known(known) { known } else { none }
+}
 
 // The samples that stretches run between. What was forecast for the past isn't among them, so it
 // never fills a gap in the readings.
@@ -18,19 +23,36 @@ pub spec fn describes(stretches: [Stretch], section: Section, now: Int) -> Bool 
   samples = evidence(section, now)
   stretches.size == samples.size + 1
     and stretches[0].start == -end_of_time
-    and stretches[0].conditions is none
+    and stretches[0].exposure is :gap(_)
     and stretches[samples.size].end == end_of_time
-    and stretches[samples.size].conditions is none
+    and stretches[samples.size].exposure is :gap(_)
     and every i in 0..samples.size { stretches[i].end == samples[i].at == stretches[i + 1].start }
     and every i in 1..samples.size {
-      is_stretch_between(stretches[i], samples[i - 1], samples[i], section, now)
+      is_weather_between(stretches[i].conditions(), samples[i - 1], samples[i], section, now)
     }
+}
+
+// Its warmest steel is that of the hottest record at its ends or inside it, leaving out the points
+// that a reading has overruled.
+pub spec fn has_hottest_record(stretch: Stretch, section: Section) -> Bool {
+  records = section.readings.samples + section.forecast.samples
+  warmest = stretch.exposure.warmest_steel()
+  (every record in records {
+    if touches(record, stretch, section) { warmest is some(steel) and record.steel <= steel }
+  })
+    and if warmest is some(steel) {
+      any record in records { touches(record, stretch, section) and record.steel == steel }
+    }
+}
+
+pub spec fn touches(record: Sample, stretch: Stretch, section: Section) -> Bool {
+  section.is_current(record) and stretch.start <= record.at <= stretch.end
 }
 
 // It's a gap if the samples are too far apart. Otherwise it has the worst of each measurement, from
 // those two and from any forecast points that have come due since the last reading.
-pub spec fn is_stretch_between(
-  stretch: Stretch,
+pub spec fn is_weather_between(
+  conditions: Conditions?,
   a: Sample,
   b: Sample,
   section: Section,
@@ -51,7 +73,7 @@ pub spec fn is_stretch_between(
       }
   }
 
-  known = stretch.conditions else return not is_close
+  known = conditions else return not is_close
   is_close and is_worst_of(known, [a, b] + come_due)
 }
 
@@ -87,16 +109,20 @@ pub spec fn cover_all_time(stretches: [Stretch]) -> Bool {
     and are_in_order(stretches)
 }
 
-// The weather in one minute, which is none in a gap.
-pub spec fn conditions_at(stretches: [Stretch], minute: Int) -> Conditions? {
-  at = stretches.find_where(each => each.start <= minute < each.end) else return none
-  stretches[at].conditions
+// The weather in one minute.
+pub spec fn exposure_at(stretches: [Stretch], minute: Int) -> Exposure {
+  at = stretches.find_where(each => each.start <= minute < each.end) else return :gap(none)
+  stretches[at].exposure
 }
 
 // Returns stretches that cover all of time, in order.
 pub fn stretches(section: Section, now: Time) -> List<Stretch> {
   proved require section.makes_sense(now)
   claim describes(result, section, now)
+  claim every each in result {
+    if each.exposure is :gap(_) { has_hottest_record(each, section) }
+  }
+
   claim are_in_order(result)
   claim cover_all_time(result)
 
@@ -104,14 +130,29 @@ pub fn stretches(section: Section, now: Time) -> List<Stretch> {
   prove are_sound(samples)
 
   List.filled_by(samples.size + 1, index => {
-    if 0 < index < samples.size {
-      return between(samples[index - 1], samples[index], section, now)
-    }
-
     start = if index == 0 { -end_of_time } else { samples[index - 1].at }
     end = if index == samples.size { end_of_time } else { samples[index].at }
-    Stretch { start, end, conditions: none }
+    if 0 < index < samples.size
+        and between(samples[index - 1], samples[index], section, now) is some(known) {
+      return Stretch { start, end, exposure: :known(known) }
+    }
+
+    // A reading has overruled any forecast point inside a gap, unless the gap follows them all.
+    ends = samples[max(0, index - 1)..min(index + 1, samples.size)]
+    hottest = if index == section.readings.samples.size {
+      hottest_steel(ends + section.come_due(now))
+    } else {
+      hottest_steel(ends)
+    }
+
+    Stretch { start, end, exposure: :gap(hottest) }
   })
+}
+
+fn hottest_steel(records: [Sample]) -> Temperature? {
+  proved require every record in records { record.is_possible() }
+
+  (try records.max_by(record => record.steel)).steel
 }
 
 // Returns whether neighboring samples at these times are close enough to speak for what's between.
@@ -131,29 +172,19 @@ fn reaches(records: [Sample], section: Section, end: Time) -> Bool {
 
 // Nobody knows when the weather changed between two samples, so the worse one stands for it all.
 // A forecast point that has come due since the last reading is the newest word on the weather. It
-// can't stand in for a reading, but what it warns of still counts.
-fn between(before: Sample, after: Sample, section: Section, now: Time) -> Stretch {
+// can't stand in for a reading, but what it warns of still counts. Returns none for a gap.
+fn between(before: Sample, after: Sample, section: Section, now: Time) -> Conditions? {
   proved require before.is_possible() and after.is_possible() and before.at < after.at
   proved require section.makes_sense(now)
-  claim result.start == before.at and result.end == after.at
-  claim is_stretch_between(result, before, after, section, now)
+  claim is_weather_between(result, before, after, section, now)
 
-  conditions: Conditions? = if not is_bridged(section, now, before.at, after.at) {
-    none
-  } else if before.at <= now < after.at {
-    come_due = section.forecast.samples.filter(point => before.at < point.at <= now)
+  if not is_bridged(section, now, before.at, after.at) { return none }
+  if not before.at <= now < after.at { return worst_of([before, after]) }
 
-    // The two spacings don't add up, or a hole in the forecast would close as now moved into it.
-    if reaches([before] + come_due, section, after.at) {
-      worst_of([before, after] + come_due)
-    } else {
-      none
-    }
-  } else {
-    worst_of([before, after])
-  }
-
-  Stretch { start: before.at, end: after.at, conditions }
+  // The two spacings don't add up, or a hole in the forecast would close as now moved into it.
+  come_due = section.forecast.samples.filter(point => before.at < point.at <= now)
+  if not reaches([before] + come_due, section, after.at) { return none }
+  worst_of([before, after] + come_due)
 }
 
 fn worst_of(samples: [Sample]) -> Conditions {
@@ -195,17 +226,17 @@ pub fn stretch_at(weather: [Stretch], minute: Int) -> Stretch {
   weather[weather.partition_point(each => each.end <= minute)]
 }
 
-// Returns how many of the minutes from `from` up to `until` have conditions that pass a test.
+// Returns how many of the minutes from `from` up to `until` have weather that passes a test.
 pub fn count_minutes(
   weather: [Stretch],
   from: Time,
   until: Time,
-  counts: pure fn(Conditions?) -> Bool,
+  counts: pure fn(Exposure) -> Bool,
 ) -> Int {
   proved require are_in_order(weather)
   claim 0 <= result <= 2 * end_of_time
   claim every each in weather {
-    if counts(each.conditions) and max(each.start, from) < min(each.end, until) { result > 0 }
+    if counts(each.exposure) and max(each.start, from) < min(each.end, until) { result > 0 }
   }
 
   var minutes = 0
@@ -213,7 +244,7 @@ pub fn count_minutes(
     invariant minutes >= 0
       and every i in at..weather.size { minutes <= weather[i].start + end_of_time }
 
-    if counts(each.conditions) {
+    if counts(each.exposure) {
       minutes += max(0, min(each.end, until) - max(each.start, from))
     }
   }
@@ -230,13 +261,13 @@ pub proof fn evidence_is_in_order(section: Section, now: Int) {
 pub proof fn known_only_near_records(weather: [Stretch], section: Section, now: Int, minute: Int) {
   require section.makes_sense(now) and describes(weather, section, now)
   claim every each in weather {
-    if each.conditions is not none and each.start <= minute < each.end {
+    if each.exposure is :known(_) and each.start <= minute < each.end {
       section.has_records_around(minute)
     }
   }
 
   samples = evidence(section, now)
-  if weather.find_where(each => each.conditions is not none and each.start <= minute < each.end)
+  if weather.find_where(each => each.exposure is :known(_) and each.start <= minute < each.end)
       is some(at) {
     stretch_has_records_around(weather[at], samples[at - 1], samples[at], section, now, minute)
   }
@@ -252,7 +283,8 @@ proof fn stretch_has_records_around(
 ) {
   require section.makes_sense(now) and a.is_possible() and b.is_possible()
   require evidence(section, now).has(a) and evidence(section, now).has(b) and a.at <= minute < b.at
-  require is_stretch_between(stretch, a, b, section, now) and stretch.conditions is not none
+  require is_weather_between(stretch.conditions(), a, b, section, now)
+    and stretch.exposure is :known(_)
   claim section.has_records_around(minute)
 
   records = section.readings.samples + section.forecast.samples

@@ -17,7 +17,7 @@ fn known_spans(readings: [Int], now: Time, forecast: [Int], reading_spacing: Int
   all = stretches(section, now)
   expect all[0].start == -end_of_time and all[all.size - 1].end == end_of_time
   for index in 1..all.size { expect all[index - 1].end == all[index].start }
-  all.filter(each => each.conditions is not none).map(each => "{each.start}-{each.end}").join(" ")
+  all.filter(each => each.exposure is :known(_)).map(each => "{each.start}-{each.end}").join(" ")
 }
 
 test "samples that are too far apart leave a gap" {

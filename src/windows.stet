@@ -20,7 +20,7 @@ pub spec fn is_fit_at(rules: Rules, stretches: [Stretch], minute: Int) -> Bool {
 }
 
 pub spec fn is_within(limits: Limits, stretch: Stretch) -> Bool {
-  stretch.conditions is some(known)
+  stretch.exposure is :known(known)
     and known.coldest_steel >= limits.min_curing
     and known.highest_humidity <= limits.max_humidity
     and known.coldest_steel >= known.highest_condensation_point + limits.dew_margin
@@ -72,7 +72,7 @@ pub fn fit_windows(rules: Rules, stretches: [Stretch], from: Time, until: Time) 
 
 // The steel may be wet in a gap.
 fn is_fit(rules: Rules, stretch: Stretch) -> Bool {
-  stretch.conditions is some(conditions) and rules.is_fit_to_paint(conditions)
+  stretch.exposure is :known(conditions) and rules.is_fit_to_paint(conditions)
 }
 
 // If a minute is fit, so is each record that speaks for it.

@@ -30,11 +30,18 @@ fn Paint.min_wait(self, steel: Celsius) -> Int? {
   @rows.filter(row => row.steel <= steel).map(row => row.min_wait).min()
 }
 
-// The longest maximum wait that the sheet promises for this steel. It's none if that's unlimited.
+// The longest maximum wait that the sheet promises for this steel, halved for each 10 C or part of
+// 10 C past the end of the sheet. It's none if that's unlimited.
 fn Paint.max_wait(self, steel: Celsius) -> Int? {
   rows = @rows.filter(row => row.steel >= min(steel, @hottest()))
   if rows.any(row => row.max_wait is none) { return none }
-  rows.filter_map(row => row.max_wait).max()
+  var wait = try rows.filter_map(row => row.max_wait).max(), over = steel - @hottest()
+  while over > 0 and wait > 1 {
+    wait /= 2
+    over -= 10
+  }
+
+  wait
 }
 
 fn Paint.hottest(self) -> Celsius { @rows.map(row => row.steel).max() else panic("it has a row") }
@@ -77,8 +84,8 @@ const winter_paint = Paint {
   rows: [Row { steel: -5, min_wait: 3, max_wait: 120 }],
 }
 
-// Each wait is counted in these parts, which is exact for all the waits here.
-const whole = 120 * 37 * 41
+// Each wait is counted in these parts, which is exact for all the waits here, halved or not.
+const whole = 120 * 7 * 37 * 41
 const longest_wait = 120
 
 // How much of a wait has passed. The library has to round waits of 37 and 41 minutes, which only
@@ -101,6 +108,7 @@ table Steel | degrees: Celsius {
   mild      | 15
   warm      | 15.1
   hot       | 25
+  sunny     | 35
   baking    | 60
 }
 
@@ -205,6 +213,20 @@ fn World.record_at(self, minute: Int) -> Point? {
   records.first_where(point => point.at == minute)
 }
 
+// A gap is as hot as the hottest row, the records at its ends, or a point inside that still counts.
+fn World.gap_steel(self, minute: Int) -> Celsius {
+  usable = @readings + @forecast.filter(point => point.at > @now)
+  start = usable.last_where(point => point.at <= minute)?.at else Int.min_value()
+  end = usable.first_where(point => point.at > minute)?.at else Int.max_value()
+  standing = @forecast.filter(point => @readings.all(reading => reading.at < point.at))
+  var steel = @paint.hottest()
+  for record in @readings + standing {
+    if start <= record.at <= end { steel = max(steel, record.steel.degrees) }
+  }
+
+  steel
+}
+
 fn Paint.is_fit(self, points: [Point]) -> Bool {
   points.map(point => point.steel).all(steel => points.map(point => point.air).all(air => {
     steel.degrees >= @min_curing
@@ -249,7 +271,7 @@ fn World.expect_agreement(self) {
   for minute in @coated_at..max(@coated_at, max(@now, last_sample else @now)) + longest_wait + 1 {
     known = @around(minute)
     steels = (known else []).map(point => point.steel.degrees)
-    warmest = steels.max() else 150
+    warmest = steels.max() else @gap_steel(minute)
     aged.add_minute(@paint.max_wait(warmest))
     if aged.is_overrun() and latest is none { latest = minute }
 
@@ -332,6 +354,16 @@ test "a plan agrees with the model for every change of weather" {
   }
 }
 
+// Nobody can know that a lost record was hotter than the sheet, so then only readiness is promised.
+fn World.expect_no_help_from_losing(self, lost: [Point], guessed: Plan) {
+  informed = @planned()
+  if guessed.earliest is some(late) { expect informed.earliest is some(early) and early <= late }
+  if lost.any(point => point.steel.degrees > @paint.hottest()) { return }
+
+  expect minutes_of(guessed).all(minute => minutes_of(informed).has(minute))
+  if informed.latest is some(late) { expect guessed.latest is some(early) and early <= late }
+}
+
 test "an outage never offers a minute that the lost readings would have ruled out" (
   past: [Spell],
   future: [Spell],
@@ -345,13 +377,9 @@ test "an outage never offers a minute that the lost readings would have ruled ou
   // The outage is over by now. One that has lasted no longer than the spacing isn't a gap yet.
   from = full.now - reading_spacing - Int(outage) % (full.now + 1)
   kept = full.readings.filter(point => not from <= point.at <= from + reading_spacing)
-  informed = full.planned()
-  guessed = World { ..full, readings: kept }.planned()
-
-  expect minutes_of(guessed).all(minute => minutes_of(informed).has(minute))
-  expect (informed.latest is none) == full.paint.rows.all(row => row.max_wait is none)
-  if informed.latest is some(late) { expect guessed.latest is some(early) and early <= late }
-  if guessed.earliest is some(late) { expect informed.earliest is some(early) and early <= late }
+  lost = full.readings.filter(point => not kept.has(point))
+  full.expect_no_help_from_losing(lost, World { ..full, readings: kept }.planned())
+  expect (full.planned().latest is none) == full.paint.rows.all(row => row.max_wait is none)
 }
 
 test "a hole in the forecast never offers a minute that the lost points would have ruled out" (
@@ -366,12 +394,8 @@ test "a hole in the forecast never offers a minute that the lost points would ha
   // The hole begins after the last reading, and may take in now.
   from = full.now - delay + 2 + Int(hole) % 12
   kept = full.forecast.filter(point => not from <= point.at < from + forecast_spacing)
-  informed = full.planned()
-  guessed = World { ..full, forecast: kept }.planned()
-
-  expect minutes_of(guessed).all(minute => minutes_of(informed).has(minute))
-  if informed.latest is some(late) { expect guessed.latest is some(early) and early <= late }
-  if guessed.earliest is some(late) { expect informed.earliest is some(early) and early <= late }
+  lost = full.forecast.filter(point => not kept.has(point))
+  full.expect_no_help_from_losing(lost, World { ..full, forecast: kept }.planned())
 }
 
 test "a reading that's missing but not yet overdue leaves no gap" {

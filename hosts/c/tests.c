@@ -126,7 +126,7 @@ static void test_two_years_by_the_minute(void) {
 }
 
 int main(void) {
-  recoat_RulesOrBadSheet compiled = compile_with_row("at 10 C: 8 h to 24 h");
+  recoat_RulesOrBadSheet compiled = compile_with_row("at 10 C: 8 h to 24 h\nat 20 C: 8 h to 24 h");
   EXPECT(compiled.kind == recoat_RulesOrBadSheet_ok);
   EXPECT(equals(recoat_Rules_product_name(&compiled.ok), "Primer"));
 
