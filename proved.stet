@@ -3,12 +3,18 @@
 part proofs/outages
 
 import ./recoat { plan }
-import ./src/curing { has_come, knowing_less_never_helps, progress_keeps_to_the_sheet }
-import ./src/rules { Conditions, Rules }
+import ./src/curing {
+  aging_adds_up, gaps_keep_heat, has_come, knowing_less_never_helps, progress_keeps_to_the_sheet,
+}
+import ./src/rules {
+  Conditions, Rules, ages_as_steel_it_reached, fastest_aging, is_gap_over, max_wait_at, whole_wait,
+}
 import ./src/section { Sample, Section }
 import ./src/timeline {
-  Stretch, describes, evidence, evidence_is_in_order, is_weather_between, is_worst_of,
+  Stretch, cover_all_time, describes, evidence, evidence_is_in_order, exposure_at,
+  gaps_have_hottest_records, hottest_record_stands, is_weather_between, is_worst_of,
 }
+import ./src/units { Temperature, end_of_time }
 import ./src/windows { covers }
 
 // Whatever the weather, no window begins before the shortest wait on the sheet is over, or lasts
@@ -24,6 +30,70 @@ pub proof fn windows_keep_to_the_sheet(rules: Rules, section: Section, now: Int,
     weather = timeline.stretches(section, now)
     progress_keeps_to_the_sheet(rules, weather, section.coated_at, minute)
     progress_keeps_to_the_sheet(rules, weather, section.coated_at, minute + 1)
+  }
+}
+
+// A record at least this hot speaks for the minute.
+pub spec fn reaches(steel: Temperature, section: Section, now: Int, minute: Int) -> Bool {
+  any record in section.readings.samples + section.forecast.samples {
+    section.speaks_for(record, minute, now) and record.steel >= steel
+  }
+}
+
+// No minute ages more slowly than a record that speaks for it, even in a gap, and no gap ages more
+// slowly than the hottest row.
+pub proof fn no_minute_ages_too_slowly(
+  rules: Rules,
+  section: Section,
+  now: Int,
+  minute: Int,
+  steel: Temperature,
+) {
+  require section.makes_sense(now) and -end_of_time <= minute < end_of_time
+  claim if timeline.stretches(section, now) returns weather
+      and max_wait_at(rules, steel) is some(wait) {
+    exposure = exposure_at(weather, minute)
+    is_assumed = exposure is :gap(_) and steel <= rules.hottest_row().steel
+    if reaches(steel, section, now, minute) or is_assumed {
+      fastest_aging(rules, exposure) * wait >= whole_wait
+    }
+  }
+
+  if timeline.stretches(section, now) returns weather {
+    hottest_record_stands(weather, section, now, minute)
+    ages_as_steel_it_reached(rules, exposure_at(weather, minute), steel)
+  }
+}
+
+// Once records this hot have spoken for longer than their maximum wait, shortened if they're hotter
+// than the sheet, there's never another window. This too is in plain minutes.
+pub proof fn heat_ends_the_windows(
+  rules: Rules,
+  section: Section,
+  now: Int,
+  steel: Temperature,
+  from: Int,
+  until: Int,
+) {
+  require section.makes_sense(now) and section.coated_at <= from and until <= end_of_time
+  require max_wait_at(rules, steel) is some(wait) and until - from > wait
+  require every minute in from..until { reaches(steel, section, now, minute) }
+  claim if plan(rules, section, now) returns found {
+    every minute: Int {
+      if covers(found.windows, minute) { minute < until - 1 }
+    }
+  }
+
+  if plan(rules, section, now) returns found and max_wait_at(rules, steel) is some(wait) {
+    weather = timeline.stretches(section, now)
+    prove every minute in from..until {
+      fastest_aging(rules, exposure_at(weather, minute)) * wait >= whole_wait
+    } by {
+      no_minute_ages_too_slowly(rules, section, now, minute, steel)
+    }
+
+    aging_adds_up(rules, weather, section.coated_at, from, until, wait)
+    prove has_come(found.latest, until - 1)
   }
 }
 
@@ -105,6 +175,7 @@ pub proof fn lost_records_never_help(rules: Rules, full: Section, patchy: Sectio
     }
 
     if informed.latest is some(late) and keeps_hot_records(rules, patchy, full) {
+      heat_survives(rules, patchy, full, now, less, more)
       knowing_less_never_helps(rules, more, less, full.coated_at, late + 1)
       prove has_come(guessed.latest, late)
     }

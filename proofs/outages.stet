@@ -21,6 +21,45 @@ proof fn only_leaves_gaps(
   }
 }
 
+// A record that's hotter than the sheet, if it's kept, still speaks for all the minutes that it
+// did.
+proof fn heat_survives(
+  rules: Rules,
+  patchy: Section,
+  full: Section,
+  now: Int,
+  guessed: [Stretch],
+  informed: [Stretch],
+) {
+  require lacks_records_of(patchy, full) and keeps_hot_records(rules, patchy, full)
+  require patchy.makes_sense(now) and full.makes_sense(now)
+  require describes(guessed, patchy, now) and describes(informed, full, now)
+  require cover_all_time(guessed) and cover_all_time(informed)
+  require gaps_have_hottest_records(guessed, patchy) and gaps_have_hottest_records(informed, full)
+  claim gaps_keep_heat(rules, guessed, informed)
+
+  prove every minute: Int {
+    exposure_at(guessed, minute) is :known(_)
+      or is_gap_over(rules, exposure_at(guessed, minute), exposure_at(informed, minute))
+  } by {
+    if -end_of_time <= minute < end_of_time {
+      hottest_record_stands(guessed, patchy, now, minute)
+      hottest_record_stands(informed, full, now, minute)
+      still_speaks(rules, patchy, full, now, minute)
+    }
+  }
+}
+
+proof fn still_speaks(rules: Rules, patchy: Section, full: Section, now: Int, minute: Int) {
+  require lacks_records_of(patchy, full) and keeps_hot_records(rules, patchy, full)
+  claim every record in full.readings.samples + full.forecast.samples {
+    if record.steel > rules.hottest_row().steel and full.speaks_for(record, minute, now) {
+      patchy.speaks_for(record, minute, now)
+        and (patchy.readings.samples + patchy.forecast.samples).has(record)
+    }
+  }
+}
+
 proof fn stretch_survives(
   patchy: Section,
   full: Section,

@@ -232,3 +232,28 @@ pub proof fn progress_keeps_to_the_sheet(rules: Rules, weather: [Stretch], from:
     coldest_row_ages_slowest(rules, exposure_at(weather, minute))
   }
 }
+
+// If each minute from `from` on uses up its share of a wait, then together they do.
+pub proof fn aging_adds_up(
+  rules: Rules,
+  weather: [Stretch],
+  coated_at: Time,
+  from: Int,
+  until: Int,
+  wait: Int,
+) {
+  require cover_all_time(weather) and coated_at <= from and until <= end_of_time and wait > 0
+  require every minute in from..until {
+    fastest_aging(rules, exposure_at(weather, minute)) * wait >= whole_wait
+  }
+
+  claim aged(rules, weather, coated_at, until) * wait >= (until - from) * whole_wait
+  decreases until - from
+
+  if until > from {
+    minute = until - 1
+    aging_adds_up(rules, weather, coated_at, from, minute, wait)
+    one_more_minute(rules, weather, coated_at, minute)
+    every_minute_is_covered(weather, minute)
+  }
+}

@@ -148,18 +148,23 @@ pub spec fn slowest_curing(rules: Rules, exposure: Exposure) -> Int {
   }
 }
 
-// The rate of the coldest row that the steel was sure not to pass, rounded up. If it may have
-// passed them all, it's that of the last row's wait, halved for how far.
+// The rate for the warmest steel, rounded up. In a gap that's no cooler than the hottest row.
 pub spec fn fastest_aging(rules: Rules, exposure: Exposure) -> Int {
   claim 0 <= result <= whole_wait
 
   hottest = rules.hottest_row().steel
   recorded = exposure.warmest_steel() else hottest
   steel = if exposure is :gap(_) and recorded < hottest { hottest } else { recorded }
-  row = rules.rows[rules.rows.find_where(row => steel <= row.steel) else (rules.rows.size - 1)]
-  longest = row.max_wait else return 0
-  wait = halved(longest, steel.units - row.steel.units)
+  wait = max_wait_at(rules, steel) else return 0
   (whole_wait + wait - 1) / wait
+}
+
+// The maximum wait of the coldest row that the steel doesn't pass. If it passes them all, it's the
+// last row's, halved for how far. It's none if it's unlimited.
+pub spec fn max_wait_at(rules: Rules, steel: Temperature) -> Int? {
+  row = rules.rows[rules.rows.find_where(row => steel <= row.steel) else (rules.rows.size - 1)]
+  wait = row.max_wait else return none
+  halved(wait, steel.units - row.steel.units)
 }
 
 // What's left of a wait on steel that's this many tenths of a degree hotter than its row.
@@ -189,6 +194,45 @@ pub proof fn gap_is_the_worst_case(rules: Rules, gap: Exposure, other: Exposure)
 
   // A gap ages at least as the hottest row, and no row waits less.
   rows_are_ordered(rules.rows)
+}
+
+// Steel that's known to have reached a temperature ages at least as the sheet says for that, by
+// the rule of thumb if it's beyond the sheet. A gap does too, and at least as the hottest row.
+pub proof fn ages_as_steel_it_reached(rules: Rules, exposure: Exposure, steel: Temperature) {
+  spec is_reached = (exposure.warmest_steel() is some(warmest) and warmest >= steel)
+    or (exposure is :gap(_) and rules.hottest_row().steel >= steel)
+
+  claim if is_reached and max_wait_at(rules, steel) is some(wait) {
+    fastest_aging(rules, exposure) * wait >= whole_wait
+  }
+
+  hottest = rules.hottest_row().steel
+  recorded = exposure.warmest_steel() else hottest
+  hotter_waits_no_longer(
+    rules,
+    steel,
+    if exposure is :gap(_) { max(recorded, hottest) } else { recorded },
+  )
+}
+
+proof fn hotter_waits_no_longer(rules: Rules, cooler: Temperature, hotter: Temperature) {
+  claim if cooler <= hotter and max_wait_at(rules, cooler) is some(longer) {
+    max_wait_at(rules, hotter) is some(wait) and wait <= longer
+  }
+
+  rows_are_ordered(rules.rows)
+  row = rules.hottest_row()
+  if cooler <= hotter and row.max_wait is some(wait) {
+    halving_never_lengthens(wait, cooler.units - row.steel.units, hotter.units - row.steel.units)
+  }
+}
+
+proof fn halving_never_lengthens(wait: Wait, less: Int, more: Int) {
+  require less <= more
+  claim halved(wait, more) <= halved(wait, less)
+  decreases less
+
+  if less > 0 { halving_never_lengthens(wait, less - 100, more - 100) }
 }
 
 pub proof fn hottest_row_cures_fastest(rules: Rules, exposure: Exposure) {

@@ -32,9 +32,15 @@ pub spec fn describes(stretches: [Stretch], section: Section, now: Int) -> Bool 
     }
 }
 
+pub spec fn gaps_have_hottest_records(stretches: [Stretch], section: Section) -> Bool {
+  every each in stretches {
+    each.exposure is :known(_) or has_hottest_record(each, section)
+  }
+}
+
 // Its warmest steel is that of the hottest record at its ends or inside it, leaving out the points
 // that a reading has overruled.
-pub spec fn has_hottest_record(stretch: Stretch, section: Section) -> Bool {
+spec fn has_hottest_record(stretch: Stretch, section: Section) -> Bool {
   records = section.readings.samples + section.forecast.samples
   warmest = stretch.exposure.warmest_steel()
   (every record in records {
@@ -45,7 +51,7 @@ pub spec fn has_hottest_record(stretch: Stretch, section: Section) -> Bool {
     }
 }
 
-pub spec fn touches(record: Sample, stretch: Stretch, section: Section) -> Bool {
+spec fn touches(record: Sample, stretch: Stretch, section: Section) -> Bool {
   section.is_current(record) and stretch.start <= record.at <= stretch.end
 }
 
@@ -119,38 +125,51 @@ pub spec fn exposure_at(stretches: [Stretch], minute: Int) -> Exposure {
 pub fn stretches(section: Section, now: Time) -> List<Stretch> {
   proved require section.makes_sense(now)
   claim describes(result, section, now)
-  claim every each in result {
-    if each.exposure is :gap(_) { has_hottest_record(each, section) }
-  }
-
+  claim gaps_have_hottest_records(result, section)
   claim are_in_order(result)
   claim cover_all_time(result)
 
   samples = section.readings.samples + section.forecast.samples.filter(point => point.at > now)
   prove are_sound(samples)
 
-  List.filled_by(samples.size + 1, index => {
-    start = if index == 0 { -end_of_time } else { samples[index - 1].at }
-    end = if index == samples.size { end_of_time } else { samples[index].at }
-    if 0 < index < samples.size
-        and between(samples[index - 1], samples[index], section, now) is some(known) {
-      return Stretch { start, end, exposure: :known(known) }
-    }
+  List.filled_by(samples.size + 1, index => stretch_before(index, samples, section, now))
+}
 
-    // A reading has overruled any forecast point inside a gap, unless the gap follows them all.
-    ends = samples[max(0, index - 1)..min(index + 1, samples.size)]
-    hottest = if index == section.readings.samples.size {
-      hottest_steel(ends + section.come_due(now))
-    } else {
-      hottest_steel(ends)
-    }
+// Returns the stretch that ends at the sample with this index, or else the one after the last.
+fn stretch_before(index: Int, samples: [Sample], section: Section, now: Time) -> Stretch {
+  proved require section.makes_sense(now) and samples == evidence(section, now)
+  proved require are_sound(samples) and 0 <= index <= samples.size
+  claim comes_before(result, samples, index)
+  claim result.exposure is :known(_) or has_hottest_record(result, section)
+  claim if 0 < index < samples.size {
+    is_weather_between(result.conditions(), samples[index - 1], samples[index], section, now)
+  } else {
+    result.exposure is :gap(_)
+  }
 
-    Stretch { start, end, exposure: :gap(hottest) }
-  })
+  start = if index == 0 { -end_of_time } else { samples[index - 1].at }
+  end = if index == samples.size { end_of_time } else { samples[index].at }
+  ends = samples[max(0, index - 1)..min(index + 1, samples.size)]
+  if ends.size == 2 and between(ends[0], ends[1], section, now) is some(known) {
+    return Stretch { start, end, exposure: :known(known) }
+  }
+
+  // A reading has overruled any forecast point inside a gap, unless the gap follows them all.
+  hottest = if index == section.readings.samples.size {
+    hottest_steel(ends + section.come_due(now))
+  } else {
+    hottest_steel(ends)
+  }
+
+  Stretch { start, end, exposure: :gap(hottest) }
 }
 
 fn hottest_steel(records: [Sample]) -> Temperature? {
   proved require every record in records { record.is_possible() }
+  claim every record in records { result is some(steel) and record.steel <= steel }
+  claim if result is some(steel) {
+    any record in records { record.steel == steel }
+  }
 
   (try records.max_by(record => record.steel)).steel
 }
@@ -255,6 +274,74 @@ pub fn count_minutes(
 pub proof fn evidence_is_in_order(section: Section, now: Int) {
   require section.makes_sense(now)
   claim are_sound(evidence(section, now))
+}
+
+// The minute's warmest steel is that of the hottest record that speaks for it.
+pub spec fn is_hottest_at(warmest: Temperature?, section: Section, minute: Int, now: Int) -> Bool {
+  records = section.readings.samples + section.forecast.samples
+  (every record in records {
+    if section.speaks_for(record, minute, now) { warmest is some(steel) and record.steel <= steel }
+  })
+    and if warmest is some(steel) {
+      any record in records {
+        section.speaks_for(record, minute, now) and record.steel == steel
+      }
+    }
+}
+
+// That holds in a gap as it does between close records.
+pub proof fn hottest_record_stands(weather: [Stretch], section: Section, now: Int, minute: Int) {
+  require section.makes_sense(now) and describes(weather, section, now) and cover_all_time(weather)
+  require gaps_have_hottest_records(weather, section) and -end_of_time <= minute < end_of_time
+  claim is_hottest_at(exposure_at(weather, minute).warmest_steel(), section, minute, now)
+
+  samples = evidence(section, now)
+  evidence_is_in_order(section, now)
+  prove weather.has(stretch_at(weather, minute))
+  if weather.find_where(each => each.start <= minute < each.end) is some(at) {
+    if weather[at].exposure is :known(_) { known_has_hottest_record(weather[at], section, now, at) }
+
+    prove has_hottest_record(weather[at], section)
+    prove every record in section.readings.samples + section.forecast.samples {
+      section.speaks_for(record, minute, now) == touches(record, weather[at], section)
+    } by {
+      speaks_if_it_touches(record, weather[at], section, now, at, minute)
+    }
+  }
+}
+
+// It runs from the sample before this index to the one at it.
+spec fn comes_before(stretch: Stretch, samples: [Sample], index: Int) -> Bool {
+  0 <= index <= samples.size
+    and stretch.start == (if index == 0 { -end_of_time } else { samples[index - 1].at })
+    and stretch.end == (if index == samples.size { end_of_time } else { samples[index].at })
+}
+
+proof fn speaks_if_it_touches(
+  record: Sample,
+  stretch: Stretch,
+  section: Section,
+  now: Int,
+  index: Int,
+  minute: Int,
+) {
+  require section.makes_sense(now) and comes_before(stretch, evidence(section, now), index)
+  require stretch.start <= minute < stretch.end
+  claim section.speaks_for(record, minute, now) == touches(record, stretch, section)
+
+  evidence_is_in_order(section, now)
+}
+
+proof fn known_has_hottest_record(stretch: Stretch, section: Section, now: Int, index: Int) {
+  spec samples = evidence(section, now)
+
+  require section.makes_sense(now) and comes_before(stretch, samples, index)
+  require 0 < index < samples.size and stretch.exposure is :known(_)
+  require is_weather_between(stretch.conditions(), samples[index - 1], samples[index], section, now)
+
+  claim has_hottest_record(stretch, section)
+
+  evidence_is_in_order(section, now)
 }
 
 // The weather is only known between two records that are near each other.
