@@ -208,7 +208,6 @@ pub proof fn knowing_less_never_helps(
   } else {
     // No time has passed.
     prove cured(rules, patchy, from, until) == 0
-    prove aged(rules, full, from, until) == 0
   }
 }
 

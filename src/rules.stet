@@ -221,18 +221,6 @@ proof fn hotter_waits_no_longer(rules: Rules, cooler: Temperature, hotter: Tempe
   }
 
   rows_are_ordered(rules.rows)
-  row = rules.hottest_row()
-  if cooler <= hotter and row.max_wait is some(wait) {
-    halving_never_lengthens(wait, cooler.units - row.steel.units, hotter.units - row.steel.units)
-  }
-}
-
-proof fn halving_never_lengthens(wait: Wait, less: Int, more: Int) {
-  require less <= more
-  claim halved(wait, more) <= halved(wait, less)
-  decreases less
-
-  if less > 0 { halving_never_lengthens(wait, less - 100, more - 100) }
 }
 
 pub proof fn hottest_row_cures_fastest(rules: Rules, exposure: Exposure) {

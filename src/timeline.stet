@@ -301,7 +301,6 @@ pub proof fn hottest_record_stands(weather: [Stretch], section: Section, now: In
   if weather.find_where(each => each.start <= minute < each.end) is some(at) {
     if weather[at].exposure is :known(_) { known_has_hottest_record(weather[at], section, now, at) }
 
-    prove has_hottest_record(weather[at], section)
     prove every record in section.readings.samples + section.forecast.samples {
       section.speaks_for(record, minute, now) == touches(record, weather[at], section)
     } by {
@@ -328,8 +327,6 @@ proof fn speaks_if_it_touches(
   require section.makes_sense(now) and comes_before(stretch, evidence(section, now), index)
   require stretch.start <= minute < stretch.end
   claim section.speaks_for(record, minute, now) == touches(record, stretch, section)
-
-  evidence_is_in_order(section, now)
 }
 
 proof fn known_has_hottest_record(stretch: Stretch, section: Section, now: Int, index: Int) {
