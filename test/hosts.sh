@@ -74,6 +74,21 @@ dist/chilly.csv is 0% cured, and has no window in this forecast
   sand from   2027-09-15T12:48
 END
 
+# Steel at 60 C halves the 16 hours of the 55 C row, with a warning.
+for hour in 15 16 17 18 19 20 21; do echo "reading,2027-09-14T$hour:00,60,25,40"; done >dist/hot.csv
+echo "forecast,2027-09-15T00:00,60,25,40" >>dist/hot.csv
+expect 0 examples/primer.sheet $coat $now dist/hot.csv <<END
+Meadowlark 400 epoxy primer
+
+dist/hot.csv is 100% cured, and may be painted in these windows
+  window      2027-09-14T21:00 to 2027-09-14T23:00
+  ready at    2027-09-14T16:30
+  sand from   2027-09-14T23:00
+  warning     480 min are hotter than the sheet goes, so sanding may be due sooner
+              halving the maximum wait for each 10 C over is only a rule of thumb,
+              and a row from the paint's maker is better
+END
+
 # Says whether steady weather has a window, given the minimum curing temperature, the maximum
 # humidity, and STEEL,AIR,HUMIDITY. The margin is 3 C, and at 100% the dew point is the air's.
 # Air at -8.2 C and 100% has its frost point at -7.2 C.

@@ -150,7 +150,9 @@ static void print_plan(const char *path, const recoat_Plan *plan) {
   if (plan->latest.is_some) printf("  sand from   %s\n", format_time(plan->latest.value).text);
   if (plan->gap_minutes > 0) printf("  note        %" PRId64 " min have no readings\n", plan->gap_minutes);
   if (plan->hot_minutes > 0) {
-    printf("  warning     %" PRId64 " min are hotter than the sheet goes, so sanding may be due sooner\n",
+    printf("  warning     %" PRId64 " min are hotter than the sheet goes, so sanding may be due sooner\n"
+           "              halving the maximum wait for each 10 C over is only a rule of thumb,\n"
+           "              and a row from the paint's maker is better\n",
            plan->hot_minutes);
   }
 }
