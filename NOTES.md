@@ -1,7 +1,16 @@
 # Notes
 
 ## Open questions
-None.
+Each has the answer that the library gives today.
+
+1. **Should there be a warning when only a gap ages by the rule of thumb?** `hot_minutes` counts just
+   a hot record's own minute of a gap, and only from the coat until the latest time. So if the record
+   is outside those times, sanding comes sooner with no warning, as with readings of 30 C at the coat
+   and 55 C ten hours later, on a sheet that ends at 40 C and 32 h. The alternative is to count the
+   whole gap.
+2. **Should the frost point allow more in air below -50 C?** It's the Magnus formula's, which by the
+   Hyland-Wexler equations is over 0.1 C too low there, and up to 1.4 C at -100 C. The alternative is
+   to use those equations.
 
 ## Rules that must always hold
 1. I'm never told to paint before the last coat has had its minimum wait.
@@ -25,7 +34,8 @@ None.
 - A gap adds nothing toward readiness, and ages at least as the hottest row does. If a record at
   either end is hotter than that row, or a forecast point inside that no reading has overruled, the
   whole gap ages as the hottest of those does. That includes the time before the first record and
-  after the last. A lone reading, or a lone point that's still to come, ends one gap and begins another.
+  after the last. A lone reading, or a lone point that's still to come, ends one gap and begins
+  another.
 - Records that are lost and leave a gap never help, if they were no hotter than the hottest row.
 - Only `max_spacing` shows that a reading is missing. If its neighbors are within it, they speak for
   that time even if it was worse. A sensor that repeats a plausible value is believed.
@@ -36,8 +46,8 @@ None.
 - Damp weather doesn't slow or spoil the coat that's curing. The moisture limits only decide when the
   next coat may go on.
 - Temperatures in a sheet are the steel's. The air's is used only for the dew and frost points.
-- Where the dew point is below 0 C, the margin is kept from the frost point, which is higher, whatever
-  the air's own temperature. Humidity is always given over water.
+- Where the dew point is below 0 C, the margin is kept from the frost point, which is higher,
+  whatever the air's own temperature. Humidity is always given over water.
 - Steel that's exactly at the minimum curing temperature or the dew point margin is fit for painting,
   and so is air that's exactly at the maximum humidity.
 - Between two samples, the colder steel is compared with the higher dew or frost point, even if

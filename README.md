@@ -40,11 +40,17 @@ The two times are when the last coat went on, and now. They're in UTC, as is the
 
 All four settings and at least one row are required, in any order. A row gives the minimum and the
 maximum wait at a temperature of the steel, in `min`, `h` or `d`, and may not wait longer than a
-colder row. **The hottest row stands for anything hotter,** so give one as hot as your steel gets.
+colder row.
+
+On steel that's hotter than the hottest row, that row's maximum wait is halved for each 10 C, or
+part of 10 C, over it, unless it's unlimited. Its minimum wait stays. **The halving is a rule of
+thumb, and a row from the paint's maker is better,** so ask for one as hot as your steel gets.
+
+Where the dew point is below 0 C, the margin is kept from the frost point, which is higher.
 
 ## Calling it
 Times are whole minutes since 1970, temperatures are tenths of a degree Celsius, and humidity is
-tenths of a percent. dist/c/recoat.h explains each field.
+tenths of a percent, over water even below freezing. dist/c/recoat.h explains each field.
 
 ```c
 #include <stdio.h>
@@ -71,7 +77,7 @@ int main(void) {
   recoat_PlanOrBadInput plan = recoat_plan(&rules.ok, &section, /* now */ 10);
   if (plan.kind != recoat_PlanOrBadInput_ok) return 1;  // plan.failed says where and why.
 
-  if (plan.ok.hot_minutes > 0) puts("Hotter than the sheet goes: sanding may be due sooner.");
+  if (plan.ok.hot_minutes > 0) puts("Hotter than the sheet goes: the wait is a rule of thumb.");
   if (plan.ok.verdict == recoat_Verdict_sand_first) puts("Sand first.");
   for (size_t i = 0; i < plan.ok.windows.size; i++) {
     recoat_Window window = plan.ok.windows.data[i];
@@ -87,26 +93,30 @@ That prints `Paint from minute 120 to 180.`
 - If your sensors are finer than a tenth, round the steel down, and the air and the humidity up, as
   hosts/c/next_coat.c does. The nearest tenth may be on the wrong side of a limit.
 - Samples that are more than `max_spacing` minutes apart leave a *gap*. Between closer ones, the
-  worse of the two stands for the whole time.
+  worse of the two stands for the whole time. A gap ages as the hottest row does, or as the hottest
+  record at its ends or forecast inside it, if that's hotter. `hot_minutes` may be 0 even then.
 - Keep passing a forecast point after its time has come. It can't stand in for a reading, but what
   it warns of counts until there's a reading for that minute or a later one. Without it, the time
   from the last reading to the next point may be a gap.
 - A sample that's impossible or out of order is refused by its index. Leave it out and call again.
-- `plan` keeps no state, so pass all the readings since the last coat. A million samples take about
-  0.2 s and 110 MB, or 140 MB if all are hotter than the sheet. Threads may share one set of rules.
+- `plan` keeps no state, so pass all the readings since the last coat, and the one before it. A
+  million samples take about 0.2 s and 110 MB, or 140 MB if all are hotter than the sheet. Threads
+  may share one set of rules.
 
 ## What's proved
 ### Plans
-These hold for any compiled sheet and any records, taking the dew point as the library works it out.
-The claims are on `plan` in recoat.stet, in proved.stet, and in src/curing.stet and src/rules.stet.
+These hold for any compiled sheet and any records, taking the dew and frost points as the library
+works them out. The claims are on `plan` in recoat.stet, in proved.stet, and in src/curing.stet,
+src/rules.stet and src/timeline.stet.
 - A minute is in a window just when it isn't in the past, the minimum wait is over, the maximum
   hasn't run out, and the weather is known and within the sheet's limits. So no window has a minute
   of a gap. Windows are in order, and no two touch.
 - A minute only cures, or is in a window, if it's between two records that are no further apart than
   the larger `max_spacing`.
-- No window has a minute for which the nearest record on either side is too near the dew point, too
-  humid or too cold. Until the next forecast point, that includes the last reading and each point
-  that has come due since. A point is left out only if there's a reading for its minute or later.
+- No window has a minute for which the nearest record on either side is too humid, too cold, too
+  near the dew point or, where that's below 0 C, too near the frost point. Until the next forecast
+  point, that includes the last reading and each point that has come due since. A point is left out
+  only if there's a reading for its minute or later.
 - The earliest and latest times are the minutes at which the waits are used up. The verdict is
   `sand_first` just when the latest has come, and `paint` just when there's a window.
 - Whatever the weather, no window begins before the shortest wait on the sheet is over, or lasts
@@ -115,11 +125,18 @@ The claims are on `plan` in recoat.stet, in proved.stet, and in src/curing.stet 
   ready before it has been warm for the shortest wait on its sheet.
 - A coat never cures faster than the warmest row that its steel stayed at or above, and never ages
   more slowly than a row that its steel reached.
+- Over the hottest row, the maximum wait is halved as above, in whole minutes and never below one.
+  Once the records have had the steel at or above a temperature for longer at a stretch than the
+  maximum wait there, halved or not, there's never another window.
+- A gap ages just as the hottest row does, or as the hottest record at its ends or inside it if
+  that's hotter, leaving out forecast points that a reading has overruled.
 - If readings or forecast points go missing from a call to `plan`, and each leaves a gap, the coat
-  is ready no sooner, needs sanding no later, and gets no minute that it wouldn't have had. This
-  doesn't hold for a missing reading if the one before it is within the readings' `max_spacing` of
-  the next, or of now. Nor does it for a missing point between records that are within the larger
-  `max_spacing`. Those may leave no gap.
+  is ready no sooner. If **none of them was hotter than the hottest row,** it also needs sanding no
+  later, and gets no minute that it wouldn't have had. Nobody can know that a lost record was hotter
+  than the sheet, so losing one that was can put sanding off. None of this holds for a missing
+  reading if the one before it is within the readings' `max_spacing` of the next, or of now. Nor
+  does it for a missing point between records that are within the larger `max_spacing`. Those may
+  leave no gap.
 - `hot_minutes` is above zero if any record from the coat until the latest time is hotter than the
   sheet's hottest row, unless it's a forecast point that a reading has overruled.
 - A plan is refused just when a number is out of range, samples are out of order, or a reading is
@@ -142,6 +159,9 @@ No input causes an overflow or an index out of range in the library's own code.
   checked on every call. Tests try every temperature and humidity that's accepted against that
   formula run backward, and against the Hyland-Wexler equation. By the latter it's never over 0.1 C
   too low. In air from -30 C to 50 C at 20% or more, it's never over 0.2 C too high.
+- The frost point, which comes from the Magnus formula over ice and is checked in the same ways,
+  wherever the dew point is below 0 C. It keeps to the same bounds, except in air below -50 C, where
+  it may be up to 1.4 C too low.
 - The numbers in `gap_minutes`, `hot_minutes` and `cured_percent`, the choice between
   `no_window_yet` and `will_need_sanding`, and how little a rounded wait loses. Whole plans are
   compared with a model that goes a minute at a time, on generated sheets and weather.

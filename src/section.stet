@@ -12,7 +12,7 @@ pub data Sample {
   steel: Celsius,
   air: Celsius,
 
-  // The air's relative humidity, in tenths of a percent, from 0.1% to 100%.
+  // The air's relative humidity over water, in tenths of a percent, from 0.1% to 100%.
   humidity: Percent,
 }
 
