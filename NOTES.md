@@ -3,14 +3,12 @@
 ## Open questions
 Each has the answer that the library gives today.
 
-1. **Should there be a warning when only a gap ages by the rule of thumb?** `hot_minutes` counts just
-   a hot record's own minute of a gap, and only from the coat until the latest time. So if the record
-   is outside those times, sanding comes sooner with no warning, as with readings of 30 C at the coat
-   and 55 C ten hours later, on a sheet that ends at 40 C and 32 h. The alternative is to count the
-   whole gap.
-2. **Should the frost point allow more in air below -50 C?** It's the Magnus formula's, which by the
-   Hyland-Wexler equations is over 0.1 C too low there, and up to 1.4 C at -100 C. The alternative is
-   to use those equations.
+1. **Should the longest job stop at 525,600 minutes?** It doesn't, so a forecast with over a year of
+   unbroken fit weather can give a longest job that would be refused as a length.
+2. **Should a job's verdict allow for its length and its drying?** It's chosen just as a plan's is.
+   So it's `will_need_sanding` if the forecast reaches the latest time but ends before the coat
+   could dry, though a longer forecast may bring a start. And it's `no_window_yet` if the forecast
+   ends before the latest time, even when too little of the maximum wait is left for the job.
 
 ## Rules that must always hold
 1. I'm never told to paint before the last coat has had its minimum wait.
@@ -23,6 +21,9 @@ Each has the answer that the library gives today.
    is too humid, or nobody knows the weather.
 6. Every minute that's fit for painting is offered to me.
 7. A sheet or a reading that makes no sense is refused, and I'm told which line or reading it was.
+8. I'm never given a start unless the whole job lies in a window, and the weather is known to suit
+   the new paint until its last stroke is dry.
+9. Every start that meets those terms is offered to me.
 
 ## Other rules
 - Waits between two rows aren't interpolated. The minimum wait is the colder row's, and the maximum
@@ -36,6 +37,8 @@ Each has the answer that the library gives today.
   whole gap ages as the hottest of those does. That includes the time before the first record and
   after the last. A lone reading, or a lone point that's still to come, ends one gap and begins
   another.
+- `hot_minutes` counts just a hot record's own minute of a gap, and only from the coat until the
+  latest time. So a gap can age by the rule of thumb with no warning.
 - Records that are lost and leave a gap never help, if they were no hotter than the hottest row.
 - Only `max_spacing` shows that a reading is missing. If its neighbors are within it, they speak for
   that time even if it was worse. A sensor that repeats a plausible value is believed.
@@ -48,6 +51,7 @@ Each has the answer that the library gives today.
 - Temperatures in a sheet are the steel's. The air's is used only for the dew and frost points.
 - Where the dew point is below 0 C, the margin is kept from the frost point, which is higher,
   whatever the air's own temperature. Humidity is always given over water.
+- The frost point is the Magnus formula's even in air below -50 C, where it's up to 1.4 C too low.
 - Steel that's exactly at the minimum curing temperature or the dew point margin is fit for painting,
   and so is air that's exactly at the maximum humidity.
 - Between two samples, the colder steel is compared with the higher dew or frost point, even if
@@ -64,7 +68,7 @@ Each has the answer that the library gives today.
   reading allows it.
 - A wait of up to 36 whole minutes, hours or days is counted exactly, as are most round ones. Others,
   such as 37 h, are rounded to the safe side, which costs at most a minute of curing or aging. That
-  goes for a halved wait too, such as 67 min.
+  goes for a halved wait too, such as 67 min, and for a drying time.
 - A coat may be planned for the future. Time before it counts for nothing, but a record from before
   it still speaks for the time until the next one, even in a gap.
 - A humidity of 0% is refused, as the mark of a dead sensor.
@@ -72,6 +76,11 @@ Each has the answer that the library gives today.
   minimum, and no wait may be over 100 years.
 - A sheet's lines end with LF or CR LF. Any other line break inside a line is refused, even in a
   comment, since it could hide a row.
-- A wait has to come to whole minutes.
+- A wait or a drying time has to come to whole minutes.
+- If only some of a sheet's rows have a drying time, it's refused at the first row that has none.
+- Drying is counted from the job's end, by the colder of two records and then the colder of two rows.
+  Steel that's colder than every row doesn't dry, but it may be painted if it's within the limits.
+- Once a job has ended, the last coat's limits and its maximum wait no longer matter.
+- If a job's length and some other input are both at fault, the refusal names the length.
 - The small caller rounds the steel down to a tenth, so steel that's less than 0.1 C over a row ages
   as that row does. The same goes for each 10 C step above the hottest row.
