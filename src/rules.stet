@@ -15,8 +15,11 @@ pub type Wait = Int where 1 <= it <= 100 * 365 * 24 * 60
 // A margin of zero would allow painting on steel that's just getting wet.
 pub type Margin = Temperature where it > 0
 
-// The waits at one steel temperature. Some paints have no maximum wait.
-pub data Row { steel: Temperature, min_wait: Wait, max_wait: Wait? }
+// The waits at one steel temperature. Some paints have no maximum wait, and some sheets don't say
+// how long the paint takes to be safe from the weather.
+pub data Row { steel: Temperature, min_wait: Wait, max_wait: Wait?, dry_in: Wait? = none }
+
+pub fn Row.drying_time(self) -> Wait { @dry_in else @min_wait }
 
 pub data Limits { min_curing: Temperature, max_humidity: Humidity, dew_margin: Margin }
 
@@ -44,10 +47,15 @@ pub type Rules { product: Text, pub readonly limits: Limits, pub readonly rows: 
   where rows.size > 0
   claim every at in 1..@rows.size { may_follow(@rows[at - 1], @rows[at]) }
 
-// Warmer paint never waits longer. That's what makes it safe to round a temperature to a row.
+// Warmer paint never waits longer, or takes longer to dry. That's what makes it safe to round a
+// temperature to a row.
 pub fn may_follow(colder: Row, warmer: Row) -> Bool {
-  claim result == (colder.steel < warmer.steel and not waits_longer(warmer, colder))
+  claim result
+    == (colder.steel < warmer.steel
+      and not waits_longer(warmer, colder)
+      and warmer.drying_time() <= colder.drying_time())
 
+  if warmer.drying_time() > colder.drying_time() { return false }
   colder.steel < warmer.steel and warmer.min_wait <= colder.min_wait and match colder.max_wait {
     none => true
     some(longest) => warmer.max_wait is some(wait) and wait <= longest

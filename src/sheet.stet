@@ -21,6 +21,10 @@ pub table SheetFault | message: Str {
   no_dew_margin      | "the sheet has no `dew point margin`"
   no_rows            | "the sheet has no row of waits"
   bad_line_break     | "a line has to end with LF or CR LF"
+  bad_drying         | "expected only a drying time after the waits, such as `, dry in 4 h`"
+  dry_after_min      | "the drying time can't be longer than the minimum wait"
+  wetter_when_warmer | "this row takes longer to dry than a colder one"
+  no_drying          | "this row has no drying time, though another row has"
 }
 
 pub data BadSheet {
@@ -43,6 +47,13 @@ export fn compile(sheet: [u8]) -> Rules fails BadSheet {
   // Every row leaves some time for painting.
   claim if succeeds {
     every row in result.rows { leaves_time(row) }
+  }
+
+  // No row dries later than it's ready, and either all the rows have a drying time or none does.
+  claim if succeeds {
+    every row in result.rows {
+      row.drying_time() <= row.min_wait and (row.dry_in is none) == (result.rows[0].dry_in is none)
+    }
   }
 
   // A sheet is refused only for a fault that it has, at the line that has it.
@@ -114,6 +125,10 @@ fn Draft.add(edit self, entry: Entry, line: Int) fails SheetFault {
 
 fn Draft.finish(self) -> Rules fails BadSheet {
   claim if succeeds { say_just(@entries, result) }
+  claim if succeeds {
+    every row in result.rows { (row.dry_in is none) == (result.rows[0].dry_in is none) }
+  }
+
   claim if fails bad { has_fault(@entries, bad) }
 
   product = @product else fail missing(:no_product)
@@ -124,6 +139,11 @@ fn Draft.finish(self) -> Rules fails BadSheet {
   }
 
   if @rows.is_empty() { fail missing(:no_rows) }
+  if @rows.first_where(each => each.row.dry_in is none) is some(bare)
+      and @rows.any(each => each.row.dry_in is not none) {
+    fail BadSheet { line: bare.line, fault: :no_drying }
+  }
+
   Rules(product, limits, from_cold_to_hot(@rows))
 }
 
@@ -134,6 +154,10 @@ fn set_once<T: Owned>(edit setting: T?, take value: T) {
 
 fn from_cold_to_hot(numbered: [NumberedRow]) -> List<Row> fails BadSheet {
   proved require have_own_temperatures(numbered)
+  proved require every a in numbered {
+    every b in numbered { (a.row.dry_in is none) == (b.row.dry_in is none) }
+  }
+
   claim if succeeds {
     result.size == numbered.size
       and (every at in 1..result.size { may_follow(result[at - 1], result[at]) })
@@ -144,18 +168,21 @@ fn from_cold_to_hot(numbered: [NumberedRow]) -> List<Row> fails BadSheet {
   }
 
   claim if fails bad {
-    bad.fault is :slower_when_warmer and any warmer in numbered {
-      warmer.line == bad.line and any colder in numbered {
-        colder.row.steel < warmer.row.steel and waits_longer(warmer.row, colder.row)
-      }
+    any warmer in numbered {
+      warmer.line == bad.line
+        and any colder in numbered { is_slower(warmer.row, colder.row, bad.fault) }
     }
   }
 
   sorted = numbered.sorted_by(each => each.row.steel)
   for at in 1..sorted.size {
-    if not may_follow(sorted[at - 1].row, sorted[at].row) {
-      fail BadSheet { line: sorted[at].line, fault: :slower_when_warmer }
-    }
+    colder = sorted[at - 1].row
+    warmer = sorted[at].row
+    if may_follow(colder, warmer) { continue }
+
+    is_wetter = warmer.dry_in is some(longer) and colder.dry_in is some(time) and longer > time
+    fault: SheetFault = if is_wetter { :wetter_when_warmer } else { :slower_when_warmer }
+    fail BadSheet { line: sorted[at].line, fault }
   }
 
   sorted.map(each => each.row)
@@ -190,13 +217,16 @@ fn read_line(bytes: [u8]) -> Entry {
 fn read_row(steel_text: Str, waits: Str) -> Row {
   steel = read_temperature(steel_text)
   lowered = waits.lower_ascii()
-  (shortest, some(longest)) = lowered.cut_text(" to ") else fail SheetFault.bad_waits
+  (shortest, some(rest)) = lowered.cut_text(" to ") else fail SheetFault.bad_waits
+  (longest, ending) = rest.cut(',')
   min_wait = read_wait(shortest)
-  if longest.trim() == "unlimited" { return Row { steel, min_wait, max_wait: none } }
+  max_wait: Wait? = if longest.trim() == "unlimited" { none } else { read_wait(longest) }
+  if max_wait is some(wait) and wait <= min_wait { fail SheetFault.max_not_after_min }
 
-  max_wait = read_wait(longest)
-  if max_wait <= min_wait { fail SheetFault.max_not_after_min }
-  Row { steel, min_wait, max_wait }
+  drying = ending else return Row { steel, min_wait, max_wait }
+  dry_in = read_wait(drying.trim().strip_prefix("dry in ") else fail SheetFault.bad_drying)
+  if dry_in > min_wait { fail SheetFault.dry_after_min }
+  Row { steel, min_wait, max_wait, dry_in }
 }
 
 fn read_product(text: Str) -> Text {
@@ -314,9 +344,22 @@ spec fn has_fault(entries: [Entry], bad: BadSheet) -> Bool {
   entry == :unreadable(bad.fault)
     or (bad.fault is :repeated
       and any earlier in entries[..bad.line - 1] { repeats(earlier, entry) })
-    or (bad.fault is :slower_when_warmer and entry is :row(row) and any other in entries {
-      other is :row(colder) and colder.steel < row.steel and waits_longer(row, colder)
-    })
+    or (entry is :row(row)
+      and any other in entries { other is :row(colder) and is_slower(row, colder, bad.fault) })
+    or (bad.fault is :no_drying
+      and entry is :row(bare)
+      and bare.dry_in is none
+      and any other in entries { other is :row(full) and full.dry_in is not none })
+}
+
+// The row is warmer than the other, and yet slower in the way that the fault says.
+spec fn is_slower(row: Row, other: Row, fault: SheetFault) -> Bool {
+  other.steel < row.steel and match fault {
+    :slower_when_warmer => waits_longer(row, other)
+    :wetter_when_warmer =>
+      row.dry_in is some(longer) and other.dry_in is some(time) and longer > time
+    else => false
+  }
 }
 
 // The draft has all that the entries say and nothing else, and knows the line of each row.

@@ -42,37 +42,69 @@ fn fault_on_line_6(text: Str) -> SheetFault? {
 }
 
 test fault_on_line_6 {
-  "at 20 C: 10 h to 10 d"              => none
-  "at 20 C 8 h to 3 d"                 => some(:unknown_line)
-  "maximum humdity: 50 %"              => some(:unknown_line)
-  "product:"                           => some(:bad_product)
-  "at 68 F: 8 h to 3 d"                => some(:bad_temperature)
-  "at 20: 8 h to 3 d"                  => some(:bad_temperature)
-  "at 20.25 C: 8 h to 3 d"             => some(:bad_temperature)
-  "at 150.1 C: 8 h to 3 d"             => some(:bad_temperature)
-  "maximum humidity: 0 %"              => some(:bad_humidity)
-  "maximum humidity: 100.1 %"          => some(:bad_humidity)
-  "maximum humidity: 85"               => some(:bad_humidity)
-  "maximum humidity: 85.05 %"          => some(:bad_humidity)
-  "dew point margin: 5 F"              => some(:bad_margin)
-  "dew point margin: 0 C"              => some(:bad_margin)
-  "at 20 C: 8 h"                       => some(:bad_waits)
-  "at 20 C: 8 to 30 h"                 => some(:bad_wait)
-  "at 20 C: 0 h to 3 d"                => some(:bad_wait)
-  "at 20 C: -8 h to 3 d"               => some(:bad_wait)
-  "at 20 C: 1.5 min to 3 d"            => some(:bad_wait)
-  "at 20 C: 0.125 d to 3 d"            => none
-  "at 20 C: 0.124 d to 3 d"            => some(:bad_wait)
-  "at 20 C: unlimited to 3 d"          => some(:bad_wait)
-  "at 20 C: 8 h to 36501 d"            => some(:bad_wait)
-  "at 20 C: 8 h to 9999999999999999 d" => some(:bad_wait)
-  "at 20 C: 8 h to 480 min"            => some(:max_not_after_min)
-  "at 10.0 C: 10 h to 10 d"            => some(:repeated)
-  "product: Other"                     => some(:repeated)
-  "minimum curing temperature: 5 C"    => some(:repeated)
-  "at 20 C: 11 h to 3 d"               => some(:slower_when_warmer)
-  "at 20 C: 8 h to 11 d"               => some(:slower_when_warmer)
-  "at 20 C: 8 h to unlimited"          => some(:slower_when_warmer)
+  "at 20 C: 10 h to 10 d"                 => none
+  "at 20 C 8 h to 3 d"                    => some(:unknown_line)
+  "maximum humdity: 50 %"                 => some(:unknown_line)
+  "product:"                              => some(:bad_product)
+  "at 68 F: 8 h to 3 d"                   => some(:bad_temperature)
+  "at 20: 8 h to 3 d"                     => some(:bad_temperature)
+  "at 20.25 C: 8 h to 3 d"                => some(:bad_temperature)
+  "at 150.1 C: 8 h to 3 d"                => some(:bad_temperature)
+  "maximum humidity: 0 %"                 => some(:bad_humidity)
+  "maximum humidity: 100.1 %"             => some(:bad_humidity)
+  "maximum humidity: 85"                  => some(:bad_humidity)
+  "maximum humidity: 85.05 %"             => some(:bad_humidity)
+  "dew point margin: 5 F"                 => some(:bad_margin)
+  "dew point margin: 0 C"                 => some(:bad_margin)
+  "at 20 C: 8 h"                          => some(:bad_waits)
+  "at 20 C: 8 to 30 h"                    => some(:bad_wait)
+  "at 20 C: 0 h to 3 d"                   => some(:bad_wait)
+  "at 20 C: -8 h to 3 d"                  => some(:bad_wait)
+  "at 20 C: 1.5 min to 3 d"               => some(:bad_wait)
+  "at 20 C: 0.125 d to 3 d"               => none
+  "at 20 C: 0.124 d to 3 d"               => some(:bad_wait)
+  "at 20 C: unlimited to 3 d"             => some(:bad_wait)
+  "at 20 C: 8 h to 36501 d"               => some(:bad_wait)
+  "at 20 C: 8 h to 9999999999999999 d"    => some(:bad_wait)
+  "at 20 C: 8 h to 480 min"               => some(:max_not_after_min)
+  "at 10.0 C: 10 h to 10 d"               => some(:repeated)
+  "product: Other"                        => some(:repeated)
+  "minimum curing temperature: 5 C"       => some(:repeated)
+  "at 20 C: 11 h to 3 d"                  => some(:slower_when_warmer)
+  "at 20 C: 8 h to 11 d"                  => some(:slower_when_warmer)
+  "at 20 C: 8 h to unlimited"             => some(:slower_when_warmer)
+  "at 20 C: 8 h to 1,5 d"                 => some(:bad_wait)
+  "at 20 C: 8 h to 3 d dry in 2 h"        => some(:bad_wait)
+  "at 20 C: 8 h to 3 d,"                  => some(:bad_drying)
+  "at 20 C: 8 h to 3 d, 2 h"              => some(:bad_drying)
+  "at 20 C: 8 h to 3 d, dry in"           => some(:bad_drying)
+  "at 20 C: 8 h to 3 d, dry in 2"         => some(:bad_wait)
+  "at 20 C: 8 h to 3 d, dry in 0 h"       => some(:bad_wait)
+  "at 20 C: 8 h to 3 d, dry in 1 h, 2 h"  => some(:bad_wait)
+  "at 20 C: 8 h to 3 d, dry in unlimited" => some(:bad_wait)
+}
+
+// The 10 C row is line 5, and the 20 C row is line 6.
+fn drying_fault(at_10: Str, at_20: Str) -> (Int, SheetFault)? {
+  _ = with_lines("at 10 C: 8 h to 5 d{at_10}\nat 20 C: 4 h to 3 d{at_20}") catch bad {
+    return (bad.line, bad.fault)
+  }
+
+  none
+}
+
+test drying_fault {
+  ", dry in 4 h", ", dry in 2 h"     => none
+  ", dry in 4 h", ", dry in 4 h"     => none
+  ", dry in 6 h", ", dry in 241 min" => some((6, :dry_after_min))
+  ", dry in 1 h", ", dry in 2 h"     => some((6, :wetter_when_warmer))
+  ", dry in 4 h", ""                 => some((6, :no_drying))
+  "", ", dry in 2 h"                 => some((5, :no_drying))
+}
+
+test "a row's drying time is the one that it gives, or else its minimum wait" {
+  expect with_lines("at 10 C: 8 h to Unlimited ,DRY IN  1.5H").rows[0].drying_time() == 90
+  expect with_lines("at 10 C: 8 h to unlimited").rows[0].drying_time() == 480
 }
 
 test "no setting has a default" {
@@ -113,9 +145,12 @@ test "whichever way a line is ended, the sheet means the same or is refused at t
 
 test "any row that's written down is read back" (row: Row) {
   longest = if row.max_wait is some(wait) { "{wait} min" } else { "unlimited" }
-  text = "at {row.steel} C: {row.min_wait} min to {longest}"
+  ending = if row.dry_in is some(time) { ", dry in {time} min" } else { "" }
+  text = "at {row.steel} C: {row.min_wait} min to {longest}{ending}"
   if row.max_wait is some(wait) and wait <= row.min_wait {
     expect with_lines(text) fails BadSheet { line: 5, fault: :max_not_after_min }
+  } else if row.dry_in is some(time) and time > row.min_wait {
+    expect with_lines(text) fails BadSheet { line: 5, fault: :dry_after_min }
   } else {
     expect with_lines(text).rows == [row]
   }
@@ -210,11 +245,12 @@ fn wait_text(minutes: Int, unit: TimeUnit) -> Text {
 }
 
 // Returns up to eight rows from cold to hot, each with its line.
-fn written_rows(hottest: Colder, others: [Colder]) -> List<(Row, Text)> {
-  var rows = List<(Row, Text)>(), tenths = 1501, min_wait = 72, slack: Int? = 72
+fn written_rows(hottest: Colder, others: [Colder], drying_unit: TimeUnit?) -> List<(Row, Text)> {
+  var rows = List<(Row, Text)>(), tenths = 1501, min_wait = 72, slack: Int? = 72, dry_in = 72
   for step in [hottest] + others.first_items(7) {
     tenths -= 1 + step.tenths % 300
     min_wait += 72 * step.min_steps
+    dry_in += 72 * (step.min_steps / 2)
     slack = if slack is some(minutes) and step.max_steps is some(more) {
       minutes + 72 * more
     } else {
@@ -225,11 +261,13 @@ fn written_rows(hottest: Colder, others: [Colder]) -> List<(Row, Text)> {
       steel: Temperature.of(Celsius.units(tenths)) else panic("that's in range"),
       min_wait,
       max_wait: slack.map(minutes => Wait.of(min_wait + minutes) else panic("that's in range")),
+      dry_in: if drying_unit is none { none } else { Wait.of(dry_in) },
     }
 
     longest = if row.max_wait is some(wait) { wait_text(wait, step.max_unit) } else { "unlimited" }
     line = "at {tenths_text(tenths)} C: {wait_text(min_wait, step.min_unit)} to {longest}"
-    rows.insert(0, (row, line))
+    ending = if drying_unit is some(unit) { ", dry in {wait_text(dry_in, unit)}" } else { "" }
+    rows.insert(0, (row, line + ending))
   }
 
   rows
@@ -239,9 +277,10 @@ test "a whole sheet is read back, whatever its units and the order of its lines"
   limits: Limits,
   hottest: Colder,
   others: [Colder],
+  drying_unit: TimeUnit?,
   seed: Int,
 ) {
-  rows = written_rows(hottest, others)
+  rows = written_rows(hottest, others, drying_unit)
   var lines = rows.map(((_, line)) => line) + [
     "product: Primer: grey",
     "minimum curing temperature: {limits.min_curing} C",
