@@ -54,3 +54,73 @@ pub fn time_of_reaching(runs: [Run], from: Time, goal: Int) -> Time? {
 
   none
 }
+
+// Keeps the progress that's made before each run, so that a question about any span of time takes a
+// binary search, however many runs the span has.
+pub type Tally { pub readonly runs: List<Run>, before: List<i128> }
+  claim are_in_order(@runs) and every run in @runs { run.start <= run.end }
+  claim @before.size == @runs.size + 1
+  claim every at in 0..@before.size {
+    0 <= @before[at] <= most_progress
+      and @before[at] == total(@runs[..at], -end_of_time, end_of_time)
+  }
+
+const most_progress: i128 = i128(whole_wait) * 2 * end_of_time
+
+pub fn Tally.new(take runs: List<Run>) -> Tally {
+  proved require are_in_order(runs) and every run in runs { run.start <= run.end }
+  claim result.runs == runs
+
+  var before = List<i128>(), sum: i128 = 0
+  before.reserve(runs.size + 1)
+  before.push(sum)
+  for run in runs {
+    sum += i128(run.rate) * (run.end - run.start)
+    before.push(sum)
+  }
+
+  Tally { runs, before }
+}
+
+// Returns the first time at which the progress since `from` is at least `goal`.
+pub fn Tally.earliest_end(self, from: Time, goal: Int) -> Time? {
+  require goal > 0
+  claim every until: Int {
+    (total(@runs, from, until) >= goal) == (result is some(time) and time <= until)
+  }
+
+  @time_of(@made_by(from) + goal)
+}
+
+// Returns the last time from which the progress up to `until` is at least `goal`.
+pub fn Tally.latest_start(self, until: Time, goal: Int) -> Time? {
+  require goal > 0
+  claim every from: Time {
+    (total(@runs, from, until) >= goal) == (result is some(time) and from <= time)
+  }
+
+  spare = @made_by(until) - goal
+  if spare < 0 { return none }
+  (try @time_of(spare + 1)) - 1
+}
+
+// Returns all the progress that's made before a time.
+fn Tally.made_by(self, time: Time) -> i128 {
+  claim 0 <= result <= most_progress and result == total(@runs, -end_of_time, time)
+
+  at = @runs.partition_point(run => run.end <= time)
+  run = @runs.get(at) else return @before[at]
+  @before[at] + i128(run.rate) * max(0, time - run.start)
+}
+
+// Returns the first time by which this much progress has been made in all.
+fn Tally.time_of(self, level: i128) -> Time? {
+  require level > 0
+  claim every until: Int {
+    (total(@runs, -end_of_time, until) >= level) == (result is some(time) and time <= until)
+  }
+
+  at = @before.partition_point(sum => sum < level) - 1
+  run = try @runs.get(at)
+  run.start + Int((level - @before[at] - 1) / run.rate) + 1
+}

@@ -27,3 +27,44 @@ test "the fastest rate for all of time doesn't overflow" {
   expect time_of_reaching(runs, 0, whole_wait + 1) == 2
   expect made(runs, -end_of_time, end_of_time) == i128(whole_wait) * 2 * end_of_time
 }
+
+fn last_start(until: Time, goal: Int) -> Int? { Tally(warm_cold_hot).latest_start(until, goal) }
+
+test last_start {
+  10, 20 => some(0)
+  10, 21 => none
+  50, 1  => some(9)
+  52, 10 => some(50)
+  52, 11 => some(9)
+  99, 70 => some(0)
+  0, 1   => none
+}
+
+type Small = Int where 0 <= it <= 3
+type Goal = Int where 1 <= it <= 30
+data Step { pause: Small, length: Small, rate: Small }
+
+test "a tally finds the same times as adding up the runs does" (steps: [Step], goal: Goal) {
+  var runs = List<Run>(), end = 0
+  for step in steps.first_items(8) {
+    start = end + step.pause
+    end = start + step.length
+    runs.push(Run { start, end, rate: step.rate })
+  }
+
+  tally = Tally(runs)
+  times = List.filled_by(end + 3, i => i - 1)
+  for time in times {
+    expect tally.earliest_end(time, goal) == time_of_reaching(runs, time, goal)
+    expect tally.latest_start(time, goal)
+      == times.last_where(from => made(runs, from, time) >= goal)
+  }
+}
+
+test "a tally of the fastest rate for all of time doesn't overflow" {
+  tally = Tally([Run { start: -end_of_time, end: end_of_time, rate: whole_wait }])
+  expect tally.earliest_end(end_of_time - 1, whole_wait) == end_of_time
+  expect tally.earliest_end(end_of_time, whole_wait) is none
+  expect tally.latest_start(1 - end_of_time, whole_wait) == -end_of_time
+  expect tally.latest_start(-end_of_time, whole_wait) is none
+}
