@@ -1,9 +1,9 @@
-// Follows a coat through the weather, toward the end of its minimum wait and of its maximum.
+// Follows a coat through the weather, as it dries and as its minimum and maximum waits pass.
 
 import ./progress { Run, total }
 import ./rules {
   Rules, coldest_row_ages_slowest, fastest_aging, gap_is_the_worst_case, hottest_row_cures_fastest,
-  is_gap_over, slowest_curing, whole_wait,
+  is_gap_over, slowest_curing, slowest_drying, whole_wait,
 }
 import ./timeline { Stretch, are_in_order, cover_all_time, exposure_at }
 import ./units { Time, end_of_time }
@@ -16,6 +16,11 @@ pub spec fn cured(rules: Rules, weather: [Stretch], from: Int, until: Int) -> In
 // How much of the maximum wait passes between two times, at the most.
 pub spec fn aged(rules: Rules, weather: [Stretch], from: Int, until: Int) -> Int {
   weather.sum(each => fastest_aging(rules, each.exposure) * overlap(each, from, until))
+}
+
+// How much of the drying time passes between two times, at the least.
+pub spec fn dried(rules: Rules, weather: [Stretch], from: Int, until: Int) -> Int {
+  weather.sum(each => slowest_drying(rules, each.exposure) * overlap(each, from, until))
 }
 
 spec fn overlap(stretch: Stretch, from: Int, until: Int) -> Int {
@@ -80,6 +85,20 @@ fn aging_runs(rules: Rules, weather: [Stretch]) -> List<Run> {
     start: each.start,
     end: each.end,
     rate: rules.aging_rate(each.exposure),
+  })
+}
+
+pub fn drying_runs(rules: Rules, weather: [Stretch]) -> List<Run> {
+  proved require cover_all_time(weather)
+  claim progress.are_in_order(result) and every run in result { run.start <= run.end }
+  claim every from: Int, until: Int {
+    total(result, from, until) == dried(rules, weather, from, until)
+  }
+
+  weather.map(each => Run {
+    start: each.start,
+    end: each.end,
+    rate: rules.drying_rate(each.exposure),
   })
 }
 

@@ -93,12 +93,32 @@ pub fn Rules.curing_rate(self, exposure: Exposure) -> Rate {
     }
   }
 
-  :known(known) = exposure else return 0
-  steel = known.coldest_steel
-  if steel < @limits.min_curing { return 0 }
-
-  row = @rows.last_where(row => row.steel <= steel) else return 0
+  row = @curing_row(exposure) else return 0
   whole_wait / row.min_wait
+}
+
+// Returns how much of the drying time passes in a minute, at the slowest.
+pub fn Rules.drying_rate(self, exposure: Exposure) -> Rate {
+  claim result == slowest_drying(self, exposure)
+
+  // The paint never dries faster than the sheet promises for a temperature that the steel kept to.
+  claim if result > 0 {
+    exposure is :known(known) and any row in @rows {
+      row.steel <= known.coldest_steel and result * (row.dry_in else row.min_wait) <= whole_wait
+    }
+  }
+
+  row = @curing_row(exposure) else return 0
+  whole_wait / row.drying_time()
+}
+
+// Returns the row that the paint cures and dries by, unless it may be too cold for that.
+fn Rules.curing_row(self, exposure: Exposure) -> Row? {
+  :known(known) = exposure else return none
+  steel = known.coldest_steel
+  if steel < @limits.min_curing { return none }
+
+  try @rows.last_where(row => row.steel <= steel)
 }
 
 // Returns how much of the maximum wait passes in a minute, at the fastest. In a gap it may have
@@ -154,6 +174,16 @@ pub spec fn slowest_curing(rules: Rules, exposure: Exposure) -> Int {
   } else {
     0
   }
+}
+
+// The same by the row's drying time, which is its minimum wait if it gives none.
+pub spec fn slowest_drying(rules: Rules, exposure: Exposure) -> Int {
+  claim 0 <= result <= whole_wait
+
+  :known(known) = exposure else return 0
+  at = rules.rows.find_last_where(row => row.steel <= known.coldest_steel) else return 0
+  time = rules.rows[at].dry_in else rules.rows[at].min_wait
+  if known.coldest_steel >= rules.limits.min_curing { whole_wait / time } else { 0 }
 }
 
 // The rate for the warmest steel, rounded up. In a gap that's no cooler than the hottest row.

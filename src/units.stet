@@ -18,3 +18,6 @@ pub type Humidity = Percent where 0 < it <= 100
 // Times go about 19,000 years each way, so that no difference between two can overflow.
 pub const end_of_time = 10_000_000_000
 pub type Time = Minute where -end_of_time <= it <= end_of_time
+
+// In minutes, up to a year.
+pub type JobLength = Int where 1 <= it <= 525_600

@@ -3,13 +3,21 @@
 import ./rules { Limits, Rules }
 import ./section { Sample, Section }
 import ./timeline { Stretch }
-import ./units { Minute, Time }
+import ./units { Minute, Time, end_of_time }
 
 // A coat may go on in any minute from `start` up to, but not including, `end`.
 pub data Window { start: Minute, end: Minute }
 
 pub spec fn covers(windows: [Window], minute: Int) -> Bool {
   any window in windows { window.start <= minute < window.end }
+}
+
+// They're in order, none is empty, and no two touch.
+pub spec fn are_apart(windows: [Window]) -> Bool {
+  (every window in windows { -end_of_time <= window.start < window.end <= end_of_time })
+    and every j in 0..windows.size {
+      every i in 0..j { windows[i].end < windows[j].start }
+    }
 }
 
 // The weather in that minute is known, and is within each of the sheet's limits.
@@ -73,6 +81,25 @@ pub fn fit_windows(rules: Rules, stretches: [Stretch], from: Time, until: Time) 
 // The steel may be wet in a gap.
 fn is_fit(rules: Rules, stretch: Stretch) -> Bool {
   stretch.exposure is :known(conditions) and rules.is_fit_to_paint(conditions)
+}
+
+// Returns the minutes that are in both lists.
+pub fn common(ours: [Window], theirs: [Window]) -> List<Window> {
+  proved require are_apart(ours) and are_apart(theirs)
+  claim are_apart(result)
+  claim every minute: Int {
+    covers(result, minute) == (covers(ours, minute) and covers(theirs, minute))
+  }
+
+  var both = List<Window>(), i = 0, j = 0
+  while i < ours.size and j < theirs.size {
+    start = max(ours[i].start, theirs[j].start)
+    end = min(ours[i].end, theirs[j].end)
+    if start < end { both.push(Window { start, end }) }
+    if ours[i].end <= theirs[j].end { i += 1 } else { j += 1 }
+  }
+
+  both
 }
 
 // If a minute is fit, so is each record that speaks for it.
