@@ -1,5 +1,6 @@
 // Finds the hours when another coat of paint may go on. Compile a paint's data sheet once, with
-// `compile`, and then call `plan` for a section whenever its readings or its forecast change.
+// `compile`, and then call `plan` for a section whenever its readings or its forecast change. To
+// find when a whole job can start, call `plan_job`.
 
 must only panic explicitly
 
@@ -7,10 +8,12 @@ import ./src/curing { aged, cured, has_come }
 import ./src/rules { Exposure, Rules, whole_wait }
 import ./src/section { BadInput, Sample, Section }
 import ./src/sheet
+import ./src/starts { StartSpan, can_start, offers }
 import ./src/timeline { Stretch, count_minutes, exposure_at }
-import ./src/units { Celsius, Minute, Time, end_of_time }
+import ./src/units { Celsius, JobLength, Minute, Time, end_of_time }
 import ./src/windows { Window, covers, fit_windows, is_fit_at, fit_by_every_record, suits }
 
+// For a job, read "start" in place of "window".
 pub type Verdict =
   // There's at least one window, which may begin later than now.
   | paint
@@ -45,6 +48,20 @@ pub data Plan {
   // for each 10 C or part of 10 C over it. A row from the paint's maker is better. Of a gap, only
   // the minutes that have such a record are counted.
   hot_minutes: Int,
+}
+
+pub data Job {
+  verdict: Verdict,
+
+  // When the job may start, in order. No two spans touch.
+  starts: List<StartSpan>,
+
+  // The most minutes that a job could take and still have a start, whatever length was asked for.
+  // It's 0 if there's no start for any job.
+  longest_job: Int,
+
+  // The last coat's plan, for its times and warnings.
+  plan: Plan,
 }
 
 // Works out when a section may have its next coat. The plan keeps no pointer to the arguments.
@@ -133,15 +150,9 @@ export fn plan(rules: Rules, section: Section, now: Minute) -> Plan fails BadInp
 
   section.check(now)
 
-  coated_at = section.coated_at
   stretches = timeline.stretches(section, now)
-  earliest = curing.earliest_time(rules, stretches, coated_at)
-  latest = curing.latest_time(rules, stretches, coated_at)
-  deadline = latest else end_of_time
-  windows = match earliest {
-    some(ready) => fit_windows(rules, stretches, max(ready, now), deadline)
-    none => []
-  }
+  found = plan_in(stretches, rules, section, now)
+  spec windows = found.windows
 
   // Any window has a minute that's before the deadline, so sanding can't be due yet.
   prove if windows.size > 0 { covers(windows, windows[0].start) }
@@ -171,9 +182,57 @@ export fn plan(rules: Rules, section: Section, now: Minute) -> Plan fails BadInp
     }
   }
 
-  forecast_end = stretches[stretches.size - 1].start
+  found
+}
+
+// Works out when a job of `length` minutes can start, so that it all lies in a window of the last
+// coat's plan, and the weather suits the new paint until it's dry. `new_paint` may be `rules`
+// again. The answer keeps no pointer to the arguments.
+export fn plan_job(
+  rules: Rules,
+  section: Section,
+  now: Minute,
+  new_paint: Rules,
+  length: Int,
+) -> Job fails BadInput {
+  // A minute is offered just when the job can start then.
+  claim if succeeds {
+    weather = timeline.stretches(section, now)
+    every start: Int {
+      offers(result.starts, start)
+        == can_start(result.plan.windows, new_paint, weather, start, length)
+    }
+  }
+
+  minutes = JobLength.of(length) else fail BadInput { input: :length, fault: :bad_length }
+  section.check(now)
+
+  stretches = timeline.stretches(section, now)
+  last_coat = plan_in(stretches, rules, section, now)
+  found = starts.find(last_coat.windows, new_paint, stretches, minutes)
+  Job {
+    verdict: verdict_for(found.spans.size > 0, last_coat.latest, now, stretches),
+    starts: found.spans,
+    longest_job: found.longest_job,
+    plan: last_coat,
+  }
+}
+
+// The stretches take most of a call's time, so a job shares them with its plan.
+fn plan_in(stretches: [Stretch], rules: Rules, section: Section, now: Time) -> Plan {
+  proved require section.makes_sense(now) and timeline.cover_all_time(stretches)
+
+  coated_at = section.coated_at
+  earliest = curing.earliest_time(rules, stretches, coated_at)
+  latest = curing.latest_time(rules, stretches, coated_at)
+  deadline = latest else end_of_time
+  windows = match earliest {
+    some(ready) => fit_windows(rules, stretches, max(ready, now), deadline)
+    none => []
+  }
+
   Plan {
-    verdict: verdict_for(windows, latest, now, forecast_end),
+    verdict: verdict_for(windows.size > 0, latest, now, stretches),
     windows,
     earliest,
     latest,
@@ -217,9 +276,12 @@ fn is_over(limit: Celsius, exposure: Exposure) -> Bool {
   exposure is :known(known) and known.warmest_steel > limit
 }
 
-fn verdict_for(windows: [Window], latest: Minute?, now: Minute, forecast_end: Minute) -> Verdict {
-  if not windows.is_empty() { return :paint }
+fn verdict_for(can_paint: Bool, latest: Minute?, now: Minute, weather: [Stretch]) -> Verdict {
+  proved require weather.size > 0
 
+  if can_paint { return :paint }
+
+  forecast_end = weather[weather.size - 1].start
   match latest {
     some(deadline) if deadline <= now => :sand_first
     some(deadline) if deadline <= forecast_end => :will_need_sanding

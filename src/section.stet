@@ -33,7 +33,14 @@ pub data Section {
 }
 
 // The input that's at fault. A reading or a forecast point is given by its index.
-pub type Input = now | coated_at | readings | forecast | reading(Size) | forecast_point(Size)
+pub type Input =
+  | now
+  | coated_at
+  | readings
+  | forecast
+  | reading(Size)
+  | forecast_point(Size)
+  | length
 
 pub table InputFault | message: Str {
   bad_time           | "the time is more than 10,000,000,000 minutes from 1970"
@@ -42,6 +49,7 @@ pub table InputFault | message: Str {
   bad_humidity       | "the humidity is outside 0.1 % to 100 %"
   out_of_order       | "the time isn't later than that of the sample before it"
   in_the_future      | "the reading is later than now"
+  bad_length         | "the job's length is outside 1 to 525,600 minutes"
 }
 
 pub data BadInput { input: Input, fault: InputFault }
@@ -84,6 +92,7 @@ pub spec fn Section.has_fault(self, bad: BadInput, now: Int) -> Bool {
         and @readings.samples.get(index) is some(reading)
         and reading.at > now)
     :forecast_point(index) => has_fault_at(@forecast.samples, index, bad.fault)
+    :length => false
   }
 }
 
@@ -94,7 +103,7 @@ spec fn has_fault_at(samples: [Sample], index: Int, fault: InputFault) -> Bool {
     :bad_temperature => not (-100 <= sample.steel <= 150 and -100 <= sample.air <= 150)
     :bad_humidity => not 0 < sample.humidity <= 100
     :out_of_order => index > 0 and sample.at <= samples[index - 1].at
-    :bad_spacing | :in_the_future => false
+    :bad_spacing | :in_the_future | :bad_length => false
   }
 }
 
