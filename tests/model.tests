@@ -1,18 +1,20 @@
 // Compares the library with a slow model that walks through time a minute at a time. The model has
 // its own sheets, dew points and arithmetic, and calls nothing of the library's.
 
-import ../recoat { Plan, Verdict, plan }
+import random
+import ../recoat { Job, Plan, Verdict, plan, plan_job }
 import ../src/section { Sample, Section, Series }
 import ../src/sheet
 import ../src/units { Celsius, Percent }
 
-data Row { steel: Celsius, min_wait: Int, max_wait: Int? }
+data Row { steel: Celsius, min_wait: Int, max_wait: Int?, dry_in: Int? = none }
 data Paint { min_curing: Celsius, max_humidity: Percent, margin: Celsius, rows: List<Row> }
 
 fn Paint.sheet_text(self) -> Text {
   rows = @rows.map(row => {
     longest = if row.max_wait is some(wait) { "{wait} min" } else { "unlimited" }
-    "at {row.steel} C: {row.min_wait} min to {longest}"
+    ending = if row.dry_in is some(time) { ", dry in {time} min" } else { "" }
+    "at {row.steel} C: {row.min_wait} min to {longest}{ending}"
   })
 
   """
@@ -28,6 +30,11 @@ fn Paint.sheet_text(self) -> Text {
 fn Paint.min_wait(self, steel: Celsius) -> Int? {
   if steel < @min_curing { return none }
   @rows.filter(row => row.steel <= steel).map(row => row.min_wait).min()
+}
+
+// The shortest drying time that the sheet promises for this steel. It's none if it doesn't dry.
+fn Paint.drying_time(self, steel: Celsius) -> Int? {
+  @rows.filter(row => row.steel <= steel).map(row => row.dry_in else row.min_wait).min()
 }
 
 // The longest maximum wait that the sheet promises for this steel, halved for each 10 C or part of
@@ -236,16 +243,24 @@ fn Paint.is_fit(self, points: [Point]) -> Bool {
   }))
 }
 
-fn World.planned(self) -> Plan {
+fn World.with_section<T: Owned, E>(self, use: fn(Section) -> T fails E) -> T fails E {
   readings = samples_of(@readings)
   forecast = samples_of(@forecast)
-  section = Section {
+  use(Section {
     coated_at: @coated_at,
     readings: Series { samples: readings, max_spacing: reading_spacing },
     forecast: Series { samples: forecast, max_spacing: forecast_spacing },
-  }
+  })
+}
 
-  plan(sheet.compile(@paint.sheet_text()), section, @now)
+fn World.planned(self) -> Plan {
+  @with_section(section => plan(sheet.compile(@paint.sheet_text()), section, @now))
+}
+
+fn World.planned_job(self, new_paint: Paint, length: Int) -> Job {
+  rules = sheet.compile(@paint.sheet_text())
+  new_rules = sheet.compile(new_paint.sheet_text())
+  @with_section(section => plan_job(rules, section, @now, new_rules, length))
 }
 
 fn samples_of(points: [Point]) -> List<Sample> {
@@ -261,10 +276,25 @@ fn minutes_of(found: Plan) -> List<Int> {
   found.windows.flat_map(window => List.filled_by(window.end - window.start, i => window.start + i))
 }
 
+fn World.last_sample(self) -> Int? {
+  (@readings + @forecast.filter(point => point.at > @now)).last().map(point => point.at)
+}
+
+fn World.verdict(self, offered: [Int], latest: Int?) -> Verdict {
+  if offered.size > 0 {
+    :paint
+  } else if latest is some(deadline) and deadline <= @now {
+    :sand_first
+  } else if latest is some(deadline) and @last_sample() is some(at) and deadline <= at {
+    :will_need_sanding
+  } else {
+    :no_window_yet
+  }
+}
+
 fn World.expect_agreement(self) {
   found = @planned()
-  last_sample =
-    (@readings + @forecast.filter(point => point.at > @now)).last().map(point => point.at)
+  last_sample = @last_sample()
 
   var cured = Progress {}, aged = Progress {}, cured_percent = 0, gap_minutes = 0, hot_minutes = 0
   var earliest: Int? = none, latest: Int? = none, allowed = List<Int>()
@@ -293,15 +323,7 @@ fn World.expect_agreement(self) {
     if minute < @now { cured_percent = cured.percent() }
   }
 
-  verdict: Verdict = if allowed.size > 0 {
-    :paint
-  } else if latest is some(deadline) and deadline <= @now {
-    :sand_first
-  } else if latest is some(deadline) and last_sample is some(at) and deadline <= at {
-    :will_need_sanding
-  } else {
-    :no_window_yet
-  }
+  verdict = @verdict(allowed, latest)
 
   expect minutes_of(found) == allowed
   expect (found.verdict, found.earliest, found.latest) == (verdict, earliest, latest)
@@ -409,4 +431,146 @@ test "a reading that's missing but not yet overdue leaves no gap" {
 
   world.expect_agreement()
   expect world.planned().gap_minutes == 0 and world.planned().earliest == 11
+}
+
+// What one minute does to a new coat.
+data Effect { is_fit: Bool, drying_time: Int? }
+
+// Returns the effect of each minute from now until the forecast's last point.
+fn World.effects_on(self, new_paint: Paint) -> List<Effect> {
+  List.filled_by(max(0, (@forecast.last()?.at else @now) - @now), i => {
+    points = @around(@now + i) else []
+    coldest = points.map(point => point.steel.degrees).min()
+      else return Effect { is_fit: false, drying_time: none }
+    Effect { is_fit: new_paint.is_fit(points), drying_time: new_paint.drying_time(coldest) }
+  })
+}
+
+// Returns how long after its start a job is dry, unless the weather harms it first.
+fn time_until_dry(effects: [Effect], length: Int) -> Int? {
+  var dried = Progress {}
+  for minute, effect in effects {
+    if not effect.is_fit { return none }
+    if minute >= length { dried.add_minute(effect.drying_time) }
+    if dried.percent() == 100 { return minute + 1 }
+  }
+
+  none
+}
+
+fn starts_of(found: Job) -> List<Int> {
+  found.starts.flat_map(span => List.filled_by(span.last - span.first + 1, i => span.first + i))
+}
+
+// Tries each length of job at each minute of a window, and returns the library's answer.
+fn World.expect_job_agreement(self, new_paint: Paint, length: Int) -> Job {
+  @expect_agreement()
+  found = @planned_job(new_paint, length)
+  expect found.plan == @planned()
+
+  open = Set.of(minutes_of(found.plan))
+  effects = @effects_on(new_paint)
+  var allowed = List<Int>(), longest = 0
+  for start in open {
+    var minutes = 1
+    while open.has(start + minutes - 1) {
+      if time_until_dry(effects[start - @now..], minutes) is not none {
+        longest = max(longest, minutes)
+        if minutes == length { allowed.push(start) }
+      }
+
+      minutes += 1
+    }
+  }
+
+  expect starts_of(found) == allowed and found.longest_job == longest
+  expect found.verdict == @verdict(allowed, found.plan.latest)
+  for i, span in found.starts {
+    expect span.first <= span.last and (i == 0 or found.starts[i - 1].last + 1 < span.first)
+    expect time_until_dry(effects[span.last - @now..], length) == span.dry_at - span.last
+  }
+
+  found
+}
+
+// It minds damp that the quick paint doesn't, and may go on steel that's too cold for it to dry.
+const fussy_topcoat = Paint {
+  min_curing: 5,
+  max_humidity: 60,
+  margin: 3.1,
+  rows: [
+    Row { steel: 15, min_wait: 40, max_wait: none, dry_in: 37 },
+    Row { steel: 15.1, min_wait: 12, max_wait: none, dry_in: 7 },
+    Row { steel: 25, min_wait: 12, max_wait: none, dry_in: 2 },
+  ],
+}
+
+// Each row dries in the minimum wait of the next warmer one, and the hottest in a minute.
+fn Paint.with_drying_times(self) -> Paint {
+  Paint {
+    ..self,
+    rows: List.filled_by(@rows.size, i => Row {
+      ..@rows[i],
+      dry_in: @rows.get(i + 1)?.min_wait else 1,
+    }),
+  }
+}
+
+test "a job agrees with the model for any two sheets" (
+  last: PaintChoice,
+  next: PaintChoice,
+  past: [Spell],
+  future: [Spell],
+  delay: Small,
+  coat: u8,
+  length: Small,
+) {
+  world = world_of(each(winter_paint, paint_of(last)), past, future, delay, coat)
+  _ = world.expect_job_agreement(each(paint_of(next), paint_of(next).with_drying_times()), length)
+}
+
+// Generated weather seldom has a start, so this is mostly fit, with short bad spells and holes.
+fn mostly_fair(edit rng: random.Rng) -> List<Spell> {
+  fair: [Steel; 6] = [:cool, :mild, :warm, :warm, :hot, :hot]
+  var spells = List<Spell>()
+  for _ in 0..8 {
+    is_fair = spells.size % 3 < 2
+    spells.push(Spell {
+      steel: if is_fair {
+        fair[rng.below(fair.size)]
+      } else {
+        Steel.all[rng.below(Steel.all.size)]
+      },
+      air: if is_fair { :dry } else { Air.all[rng.below(Air.all.size)] },
+      spacing: 1 + rng.below(if is_fair { 3 } else { 7 }),
+      count: if is_fair { 2 + rng.below(4) } else { 1 },
+    })
+  }
+
+  spells
+}
+
+test "a job agrees with the model in weather that's mostly fit, and a hole never adds a start" {
+  paints = [quick_paint, lasting_paint, winter_paint]
+  new_paints = [fussy_topcoat, winter_paint, quick_paint.with_drying_times()]
+  var rng = random.new(1), with_several_spans = 0
+  for round in 0..1800 {
+    paint = paints[round % 3]
+    new_paint = new_paints[round / 3 % 3]
+    past = [Spell { steel: :mild, air: :dry, spacing: 3, count: 3 }]
+    full = world_of(paint, past, mostly_fair(edit rng), 2, 8)
+    length = 1 + rng.below(6)
+    found = full.expect_job_agreement(new_paint, length)
+    if found.starts.size > 1 { with_several_spans += 1 }
+
+    from = full.now + rng.below(40)
+    lost = full.forecast.filter(point => from <= point.at < from + forecast_spacing)
+    if lost.any(point => point.steel.degrees > paint.hottest()) { continue }
+
+    patchy = World { ..full, forecast: full.forecast.filter(point => not lost.has(point)) }
+    expect starts_of(patchy.planned_job(new_paint, length)).all(at => starts_of(found).has(at))
+  }
+
+  // Otherwise this weather would show little.
+  expect with_several_spans >= 300
 }
