@@ -89,6 +89,87 @@ dist/hot.csv is 100% cured, and may be painted in these windows
               and a row from the paint's maker is better
 END
 
+# A job's lines follow each plan. The sunny side's first window has no start, since the night's cold
+# would reach the wet topcoat.
+job="examples/topcoat.sheet examples/primer.sheet $coat"
+expect 0 --job 180 $job $now examples/sunny.csv examples/shaded.csv <<END
+Meadowlark 400 epoxy primer
+Next coat: Bluestem 700 urethane topcoat
+
+examples/sunny.csv is 100% cured, and may be painted in these windows
+  window      2027-09-14T21:00 to 2027-09-15T03:00
+  window      2027-09-15T15:00 to 2027-09-15T21:33
+  ready at    2027-09-14T19:54
+  sand from   2027-09-15T21:33
+  job         180 min, may start at these times
+  start       2027-09-15T15:00 to 2027-09-15T18:33, dry by 2027-09-15T23:33
+  longest job 393 min
+
+examples/shaded.csv is 20% cured, and may be painted in these windows
+  window      2027-09-15T21:00 to 2027-09-16T03:00
+  window      2027-09-16T15:00 to 2027-09-17T03:00
+  window      2027-09-17T15:00 to 2027-09-17T21:00
+  ready at    2027-09-15T21:00
+  sand from   2027-09-18T03:28
+  note        180 min have no readings
+  job         180 min, may start at these times
+  start       2027-09-16T15:00 to 2027-09-16T20:15, dry by 2027-09-17T03:00
+  start       2027-09-17T15:00 to 2027-09-17T15:00, dry by 2027-09-17T21:00
+  longest job 495 min
+END
+
+expect 1 --job 394 $job $now examples/sunny.csv dist/broken.csv dist/chilly.csv <<END
+Meadowlark 400 epoxy primer
+Next coat: Bluestem 700 urethane topcoat
+
+examples/sunny.csv is 100% cured, and may be painted in these windows
+  window      2027-09-14T21:00 to 2027-09-15T03:00
+  window      2027-09-15T15:00 to 2027-09-15T21:33
+  ready at    2027-09-14T19:54
+  sand from   2027-09-15T21:33
+  job         394 min, will need sanding before it can start
+  longest job 393 min
+
+dist/chilly.csv is 0% cured, and has no window in this forecast
+  sand from   2027-09-15T12:48
+  job         394 min, has no start in this forecast
+  longest job 0 min
+dist/broken.csv: reading for $now: a temperature is outside -100 C to 150 C
+END
+
+expect 0 --job 1 $job 2027-09-15T21:00 examples/sunny.csv <<END
+Meadowlark 400 epoxy primer
+Next coat: Bluestem 700 urethane topcoat
+
+examples/sunny.csv is 100% cured, and needs sanding first
+  ready at    2027-09-14T19:54
+  sand from   2027-09-15T08:06
+  note        1440 min have no readings
+  job         1 min, needs sanding first
+  longest job 0 min
+END
+
+for length in 0 -1 525601 18446744073709551796; do
+  expect 1 --job $length $job $now examples/sunny.csv <<END
+Meadowlark 400 epoxy primer
+Next coat: Bluestem 700 urethane topcoat
+examples/sunny.csv: the job's length is outside 1 to 525,600 minutes
+END
+done
+
+cat >dist/usage <<END
+usage: next_coat [--job MINUTES NEW_SHEET] SHEET COATED_AT NOW SECTION.csv...
+Times look like 2027-09-14T15:00.
+END
+for length in 3h 1.5 ""; do expect 2 --job "$length" $job $now examples/sunny.csv <dist/usage; done
+expect 2 --job 180 $job $now <dist/usage
+expect 2 --job <dist/usage
+
+sed 's/, dry in 2 h//' examples/topcoat.sheet >dist/typo.sheet
+expect 1 --job 180 dist/typo.sheet examples/primer.sheet $coat $now examples/sunny.csv <<END
+dist/typo.sheet:10: this row has no drying time, though another row has
+END
+
 # Says whether steady weather has a window, given the minimum curing temperature, the maximum
 # humidity, and STEEL,AIR,HUMIDITY. The margin is 3 C, and at 100% the dew point is the air's.
 # Air at -8.2 C and 100% has its frost point at -7.2 C.

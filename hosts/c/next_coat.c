@@ -1,7 +1,8 @@
 // A small scheduling program, which prints when each section of a tower may have its next coat.
 //
-//   next_coat SHEET COATED_AT NOW SECTION.csv...
+//   next_coat [--job MINUTES NEW_SHEET] SHEET COATED_AT NOW SECTION.csv...
 //
+// With --job, it also prints when a job of that many minutes can start, with NEW_SHEET's paint.
 // Times are UTC, as in 2027-09-14T15:00. Each line of a section's file is a comment, or
 // `reading` or `forecast`, and then a time, the steel's and the air's degrees C, and the humidity.
 // Numbers are rounded to tenths, the way that makes the steel colder and the air wetter.
@@ -20,6 +21,7 @@ enum { READING_SPACING = 60, FORECAST_SPACING = 180 };
 typedef enum { DOWN, UP } Rounding;
 typedef struct { recoat_Sample *data; size_t size, capacity; } Samples;
 typedef struct { char text[32]; } TimeText;
+typedef struct { int64_t length; recoat_Rules paint; } JobRequest;
 
 static void *resize(void *block, size_t size) {
   block = realloc(block, size);
@@ -53,6 +55,13 @@ static bool parse_time(const char *text, int64_t *minute) {
   *minute = timegm(&t) / 60;
   // timegm takes February 30 for a day in March, which wouldn't print the same.
   return count == 5 && strcmp(format_time(*minute).text, text) == 0;
+}
+
+// A number that's too large becomes the largest there is, for the library to refuse.
+static bool parse_length(const char *text, int64_t *length) {
+  char *end;
+  *length = strtoll(text, &end, 10);
+  return end != text && *end == '\0';
 }
 
 static bool to_tenths(double number, Rounding rounding, int64_t *tenths) {
@@ -157,6 +166,22 @@ static void print_plan(const char *path, const recoat_Plan *plan) {
   }
 }
 
+static void print_job(const recoat_Job *job, int64_t length) {
+  static const char *const verdicts[] = {
+      [recoat_Verdict_paint] = "may start at these times",
+      [recoat_Verdict_no_window_yet] = "has no start in this forecast",
+      [recoat_Verdict_will_need_sanding] = "will need sanding before it can start",
+      [recoat_Verdict_sand_first] = "needs sanding first",
+  };
+  printf("  job         %" PRId64 " min, %s\n", length, verdicts[job->verdict]);
+  for (size_t i = 0; i < job->starts.size; i++) {
+    recoat_StartSpan span = job->starts.data[i];
+    printf("  start       %s to %s, dry by %s\n", format_time(span.first).text, format_time(span.last).text,
+           format_time(span.dry_at).text);
+  }
+  printf("  longest job %" PRId64 " min\n", job->longest_job);
+}
+
 static void print_refusal(const char *path, const recoat_Section *section, const recoat_BadInput *bad) {
   fprintf(stderr, "%s: ", path);
   if (bad->input.kind == recoat_Input_reading) {
@@ -169,7 +194,29 @@ static void print_refusal(const char *path, const recoat_Section *section, const
   fprintf(stderr, "%.*s\n", (int)message.size, message.data);
 }
 
-static bool report_section(const recoat_Rules *rules, const char *path, int64_t coated_at, int64_t now) {
+static bool report_plan(const recoat_Rules *rules, const char *path, const recoat_Section *section, int64_t now) {
+  recoat_PlanOrBadInput planned = recoat_plan(rules, section, now);
+  if (planned.kind != recoat_PlanOrBadInput_ok) return print_refusal(path, section, &planned.failed), false;
+
+  print_plan(path, &planned.ok);
+  recoat_drop_Plan(&planned.ok);
+  return true;
+}
+
+static bool report_job(const recoat_Rules *rules, const JobRequest *job, const char *path,
+                       const recoat_Section *section, int64_t now) {
+  recoat_JobOrBadInput planned = recoat_plan_job(rules, section, now, &job->paint, job->length);
+  if (planned.kind != recoat_JobOrBadInput_ok) return print_refusal(path, section, &planned.failed), false;
+
+  print_plan(path, &planned.ok.plan);
+  print_job(&planned.ok, job->length);
+  recoat_drop_Job(&planned.ok);
+  return true;
+}
+
+// The job is NULL if none was asked for.
+static bool report_section(const recoat_Rules *rules, const JobRequest *job, const char *path,
+                           int64_t coated_at, int64_t now) {
   Samples readings = {0}, forecast = {0};
   bool is_ok = read_section(path, &readings, &forecast);
   if (is_ok) {
@@ -178,14 +225,7 @@ static bool report_section(const recoat_Rules *rules, const char *path, int64_t 
         .readings = {.samples = {readings.data, readings.size}, .max_spacing = READING_SPACING},
         .forecast = {.samples = {forecast.data, forecast.size}, .max_spacing = FORECAST_SPACING},
     };
-    recoat_PlanOrBadInput planned = recoat_plan(rules, &section, now);
-    is_ok = planned.kind == recoat_PlanOrBadInput_ok;
-    if (is_ok) {
-      print_plan(path, &planned.ok);
-      recoat_drop_Plan(&planned.ok);
-    } else {
-      print_refusal(path, &section, &planned.failed);
-    }
+    is_ok = job ? report_job(rules, job, path, &section, now) : report_plan(rules, path, &section, now);
   }
   free(readings.data);
   free(forecast.data);
@@ -193,23 +233,34 @@ static bool report_section(const recoat_Rules *rules, const char *path, int64_t 
 }
 
 int main(int argc, char **argv) {
+  bool has_job = argc > 1 && strcmp(argv[1], "--job") == 0;
+  int first = has_job ? 4 : 1;  // Where SHEET is.
+  JobRequest job = {0};
   int64_t coated_at, now;
-  if (argc < 5 || !parse_time(argv[2], &coated_at) || !parse_time(argv[3], &now)) {
-    fputs("usage: next_coat SHEET COATED_AT NOW SECTION.csv...\nTimes look like 2027-09-14T15:00.\n", stderr);
+  if (argc < first + 4 || (has_job && !parse_length(argv[2], &job.length))
+      || !parse_time(argv[first + 1], &coated_at) || !parse_time(argv[first + 2], &now)) {
+    fputs("usage: next_coat [--job MINUTES NEW_SHEET] SHEET COATED_AT NOW SECTION.csv...\n"
+          "Times look like 2027-09-14T15:00.\n", stderr);
     return 2;
   }
 
   recoat_Rules rules;
-  if (!compile_sheet(argv[1], &rules)) return 1;
+  if (!compile_sheet(argv[first], &rules)) return 1;
+  if (has_job && !compile_sheet(argv[3], &job.paint)) return recoat_drop_Rules(&rules), 1;
   recoat_Str product = recoat_Rules_product_name(&rules);
   printf("%.*s\n", (int)product.size, product.data);
+  if (has_job) {
+    product = recoat_Rules_product_name(&job.paint);
+    printf("Next coat: %.*s\n", (int)product.size, product.data);
+  }
 
   // One section's bad sensor shouldn't keep the crews off the others.
   int status = 0;
-  for (int i = 4; i < argc; i++) {
-    if (!report_section(&rules, argv[i], coated_at, now)) status = 1;
+  for (int i = first + 3; i < argc; i++) {
+    if (!report_section(&rules, has_job ? &job : NULL, argv[i], coated_at, now)) status = 1;
   }
   recoat_drop_Rules(&rules);
+  if (has_job) recoat_drop_Rules(&job.paint);
 
   if (fflush(stdout) != 0 || ferror(stdout)) {
     fputs("next_coat: couldn't write the report\n", stderr);

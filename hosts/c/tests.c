@@ -70,6 +70,15 @@ static void *test_windows(void *rules) {
     EXPECT(windows.data[0].start == 8 * HOUR && windows.data[0].end == 15 * HOUR);
     EXPECT(windows.data[1].start == 17 * HOUR && windows.data[1].end == DAY);
     recoat_drop_Plan(&planned.ok);
+
+    // The same paint again takes 8 hours to dry, which only the second window leaves time for.
+    recoat_JobOrBadInput job = recoat_plan_job(rules, &section, 0, rules, HOUR);
+    EXPECT(job.kind == recoat_JobOrBadInput_ok && job.ok.plan.windows.size == 2);
+    EXPECT(job.ok.verdict == recoat_Verdict_paint && job.ok.longest_job == 5 * HOUR);
+    recoat_StartSpanList starts = job.ok.starts;
+    EXPECT(starts.size == 1 && starts.data[0].first == 17 * HOUR && starts.data[0].last == 21 * HOUR);
+    EXPECT(starts.data[0].dry_at == 30 * HOUR);
+    recoat_drop_Job(&job.ok);
   }
   return NULL;
 }
@@ -94,6 +103,10 @@ static void test_no_records_and_bad_ones(const recoat_Rules *rules) {
   EXPECT(planned.kind == recoat_PlanOrBadInput_failed);
   EXPECT(planned.failed.input.kind == recoat_Input_reading && planned.failed.input.reading == 1);
   EXPECT(equals(recoat_BadInput_message(&planned.failed), "a temperature is outside -100 C to 150 C"));
+
+  recoat_JobOrBadInput job = recoat_plan_job(rules, &section, DAY, rules, INT64_MIN);
+  EXPECT(job.kind == recoat_JobOrBadInput_failed && job.failed.input.kind == recoat_Input_length);
+  EXPECT(job.failed.fault == recoat_InputFault_bad_length);
 }
 
 // A year of readings and a year of forecast, for every minute, with fog at each midnight.
@@ -125,6 +138,48 @@ static void test_two_years_by_the_minute(void) {
   free(samples);
 }
 
+// Two years of forecast by the minute, for a paint that takes 100 days to dry. In the second year,
+// damp that only the last coat minds leaves a window in every third minute. Following each job's
+// drying through the forecast would take minutes.
+static void test_long_jobs_and_slow_drying(void) {
+  enum { YEAR = 365 * DAY, DRYING = 100 * DAY };
+  recoat_Sample *samples = malloc((2 * YEAR + 1) * sizeof *samples);
+  EXPECT(samples != NULL);
+  for (int at = 0; at <= 2 * YEAR; at++) {
+    samples[at] = (recoat_Sample){.at = at, .steel = 300, .air = 200, .humidity = 500};
+    if (at > YEAR && at % 3 == 2) samples[at].humidity = 900;
+  }
+
+  const char *sheet = "product: Slow\nminimum curing temperature: 5 C\nmaximum humidity: 95 %\n"
+                      "dew point margin: 3 C\nat 10 C: 200 d to unlimited, dry in 100 d\n";
+  recoat_RulesOrBadSheet slow = recoat_compile((recoat_Bytes){(const uint8_t *)sheet, strlen(sheet)});
+  recoat_RulesOrBadSheet quick = compile_with_row("at 10 C: 1 min to unlimited");
+  EXPECT(slow.kind == recoat_RulesOrBadSheet_ok && quick.kind == recoat_RulesOrBadSheet_ok);
+  recoat_Section section = {
+      .coated_at = 0,
+      .readings = {.samples = {samples, 1}, .max_spacing = 1},
+      .forecast = {.samples = {samples + 1, 2 * YEAR}, .max_spacing = 1},
+  };
+
+  recoat_JobOrBadInput job = recoat_plan_job(&quick.ok, &section, 0, &slow.ok, YEAR);
+  EXPECT(job.kind == recoat_JobOrBadInput_ok && job.ok.longest_job == YEAR && job.ok.starts.size == 1);
+  recoat_StartSpan only = job.ok.starts.data[0];
+  EXPECT(only.first == 1 && only.last == 1 && only.dry_at == 1 + YEAR + DRYING);
+  recoat_drop_Job(&job.ok);
+
+  job = recoat_plan_job(&quick.ok, &section, 0, &slow.ok, 1);
+  EXPECT(job.kind == recoat_JobOrBadInput_ok && job.ok.starts.size == (YEAR - DRYING) / 3);
+  for (size_t i = 0; i < job.ok.starts.size; i++) {
+    recoat_StartSpan span = job.ok.starts.data[i];
+    EXPECT(span.last == YEAR + 3 * (int64_t)i && span.dry_at == span.last + 1 + DRYING);
+  }
+
+  recoat_drop_Job(&job.ok);
+  recoat_drop_Rules(&quick.ok);
+  recoat_drop_Rules(&slow.ok);
+  free(samples);
+}
+
 int main(void) {
   recoat_RulesOrBadSheet compiled = compile_with_row("at 10 C: 8 h to 24 h\nat 20 C: 8 h to 24 h");
   EXPECT(compiled.kind == recoat_RulesOrBadSheet_ok);
@@ -134,6 +189,7 @@ int main(void) {
   test_threads_sharing_rules(&compiled.ok);
   test_no_records_and_bad_ones(&compiled.ok);
   test_two_years_by_the_minute();
+  test_long_jobs_and_slow_drying();
 
   recoat_drop_Rules(&compiled.ok);
   return 0;
