@@ -8,7 +8,7 @@ import ./src/curing { aged, cured, has_come }
 import ./src/rules { Exposure, Rules, whole_wait }
 import ./src/section { BadInput, Sample, Section }
 import ./src/sheet
-import ./src/starts { StartSpan, can_start, offers }
+import ./src/starts { StartSpan, can_start, has_dry_time, is_longest, offers }
 import ./src/timeline { Stretch, count_minutes, exposure_at }
 import ./src/units { Celsius, JobLength, Minute, Time, end_of_time }
 import ./src/windows { Window, covers, fit_windows, is_fit_at, fit_by_every_record, suits }
@@ -195,6 +195,19 @@ export fn plan_job(
   new_paint: Rules,
   length: Int,
 ) -> Job fails BadInput {
+  spec is_good_length = 1 <= length <= 525_600
+
+  claim succeeds == (is_good_length and section.makes_sense(now))
+  claim if fails bad {
+    if is_good_length {
+      section.has_fault(bad, now)
+    } else {
+      bad == BadInput { input: :length, fault: :bad_length }
+    }
+  }
+
+  claim if succeeds { result.plan == plan(rules, section, now) }
+
   // A minute is offered just when the job can start then.
   claim if succeeds {
     weather = timeline.stretches(section, now)
@@ -204,12 +217,33 @@ export fn plan_job(
     }
   }
 
+  claim if succeeds { starts.are_in_order(result.starts) }
+  claim if succeeds {
+    every span in result.starts {
+      has_dry_time(span, new_paint, timeline.stretches(section, now), length)
+    }
+  }
+
+  claim if succeeds {
+    is_longest(result.longest_job, result.plan.windows, new_paint, timeline.stretches(section, now))
+  }
+
+  claim if succeeds { (result.verdict is :paint) == (result.starts.size > 0) }
+  claim if succeeds {
+    (result.verdict is :sand_first) == has_come(result.plan.latest, now)
+  }
+
   minutes = JobLength.of(length) else fail BadInput { input: :length, fault: :bad_length }
   section.check(now)
 
   stretches = timeline.stretches(section, now)
   last_coat = plan_in(stretches, rules, section, now)
   found = starts.find(last_coat.windows, new_paint, stretches, minutes)
+
+  // Any start is in a window, so sanding can't be due yet.
+  prove if found.spans.size > 0 { offers(found.spans, found.spans[0].first) }
+  prove if found.spans.size > 0 { covers(last_coat.windows, found.spans[0].first) }
+
   Job {
     verdict: verdict_for(found.spans.size > 0, last_coat.latest, now, stretches),
     starts: found.spans,

@@ -159,6 +159,26 @@ pub proof fn gaps_never_help(
   }
 }
 
+// A longer time never dries the paint less, and no time doesn't dry it at all.
+pub proof fn longer_dries_more(
+  rules: Rules,
+  weather: [Stretch],
+  from: Int,
+  until: Int,
+  sooner: Int,
+  later: Int,
+) {
+  claim if sooner <= from and until <= later {
+    dried(rules, weather, from, until) <= dried(rules, weather, sooner, later)
+  }
+
+  claim if until <= from { dried(rules, weather, from, until) == 0 }
+
+  if weather.size > 0 {
+    longer_dries_more(rules, weather[..weather.size - 1], from, until, sooner, later)
+  }
+}
+
 // Each minute adds what its own weather does, wherever the stretches begin and end.
 proof fn one_more_minute(rules: Rules, weather: [Stretch], from: Int, minute: Int) {
   require are_in_order(weather) and every each in weather { each.start <= each.end }

@@ -74,7 +74,13 @@ pub fn Tally.new(take runs: List<Run>) -> Tally {
   var before = List<i128>(), sum: i128 = 0
   before.reserve(runs.size + 1)
   before.push(sum)
-  for run in runs {
+  for at, run in runs {
+    invariant before.size == at + 1 and sum == before[at]
+    invariant every i in at..runs.size { sum <= whole_wait * (runs[i].start + end_of_time) }
+    invariant every i in 0..=at {
+      0 <= before[i] <= most_progress and before[i] == total(runs[..i], -end_of_time, end_of_time)
+    }
+
     sum += i128(run.rate) * (run.end - run.start)
     before.push(sum)
   }
@@ -89,6 +95,13 @@ pub fn Tally.earliest_end(self, from: Time, goal: Int) -> Time? {
     (total(@runs, from, until) >= goal) == (result is some(time) and time <= until)
   }
 
+  prove every until: Int {
+    total(@runs, from, until)
+      == max(0, total(@runs, -end_of_time, until) - total(@runs, -end_of_time, from))
+  } by {
+    adds_up(@runs, from, until)
+  }
+
   @time_of(@made_by(from) + goal)
 }
 
@@ -97,6 +110,13 @@ pub fn Tally.latest_start(self, until: Time, goal: Int) -> Time? {
   require goal > 0
   claim every from: Time {
     (total(@runs, from, until) >= goal) == (result is some(time) and from <= time)
+  }
+
+  prove every from: Time {
+    total(@runs, from, until)
+      == max(0, total(@runs, -end_of_time, until) - total(@runs, -end_of_time, from))
+  } by {
+    adds_up(@runs, from, until)
   }
 
   spare = @made_by(until) - goal
@@ -109,6 +129,7 @@ fn Tally.made_by(self, time: Time) -> i128 {
   claim 0 <= result <= most_progress and result == total(@runs, -end_of_time, time)
 
   at = @runs.partition_point(run => run.end <= time)
+  proof made_so_far(@runs, at, time)
   run = @runs.get(at) else return @before[at]
   @before[at] + i128(run.rate) * max(0, time - run.start)
 }
@@ -121,6 +142,59 @@ fn Tally.time_of(self, level: i128) -> Time? {
   }
 
   at = @before.partition_point(sum => sum < level) - 1
-  run = try @runs.get(at)
-  run.start + Int((level - @before[at] - 1) / run.rate) + 1
+  if at == @runs.size {
+    proof made_so_far(@runs, at, end_of_time)
+    prove every until: Int { total(@runs, -end_of_time, until) < level } by {
+      adds_up(@runs, until, end_of_time)
+      made_so_far(@runs, at, max(until, end_of_time))
+    }
+
+    return none
+  }
+
+  run = @runs[at]
+  prove @before[at + 1] == @before[at] + run.rate * (run.end - run.start)
+  prove run.rate > 0
+  full_minutes = (level - @before[at] - 1) / run.rate
+  prove 0 <= full_minutes < run.end - run.start
+  time = run.start + Int(full_minutes) + 1
+  proof made_so_far(@runs, at, time - 1)
+  proof made_so_far(@runs, at, time)
+  prove total(@runs, -end_of_time, time - 1) < level <= total(@runs, -end_of_time, time)
+  prove every until: Int {
+    (total(@runs, -end_of_time, until) >= level) == (time <= until)
+  } by {
+    adds_up(@runs, time, until)
+    adds_up(@runs, until, time - 1)
+  }
+
+  time
+}
+
+// The progress between two times is the difference between all that's made by each.
+proof fn adds_up(runs: [Run], from: Int, until: Int) {
+  claim total(runs, from, until) >= 0
+  claim if from <= until {
+    total(runs, -end_of_time, from) + total(runs, from, until) == total(runs, -end_of_time, until)
+  } else {
+    total(runs, from, until) == 0
+      and total(runs, -end_of_time, until) <= total(runs, -end_of_time, from)
+  }
+
+  if runs.size > 0 { adds_up(runs[..runs.size - 1], from, until) }
+}
+
+// By a time in one run, the earlier runs have counted in full, and the later ones not at all.
+proof fn made_so_far(runs: [Run], at: Int, time: Int) {
+  require 0 <= at <= runs.size and every run in runs { run.start <= run.end }
+  require every i in 0..at { runs[i].end <= time }
+  require every i in at + 1..runs.size { time <= runs[i].start }
+  require if at < runs.size { time <= runs[at].end }
+  claim total(runs, -end_of_time, time)
+    == total(runs[..at], -end_of_time, end_of_time)
+      + if at < runs.size { runs[at].rate * max(0, time - runs[at].start) } else { 0 }
+
+  if runs.size > 0 {
+    made_so_far(runs[..runs.size - 1], min(at, runs.size - 1), time)
+  }
 }

@@ -50,6 +50,7 @@ pub fn fit_windows(rules: Rules, stretches: [Stretch], from: Time, until: Time) 
 
   claim every window in result { window.start < window.end }
   claim every i in 1..result.size { result[i - 1].end < result[i].start }
+  claim are_apart(result)
 
   var windows = List<Window>()
   for at, stretch in stretches {
@@ -59,7 +60,7 @@ pub fn fit_windows(rules: Rules, stretches: [Stretch], from: Time, until: Time) 
         == (from <= minute < until and is_fit_at(rules, stretches[..at], minute))
     }
 
-    invariant every window in windows { window.start < window.end }
+    invariant are_apart(windows)
     invariant if windows.last() is some(last) {
       every i in at..stretches.size { last.end <= stretches[i].start }
     }
@@ -93,6 +94,18 @@ pub fn common(ours: [Window], theirs: [Window]) -> List<Window> {
 
   var both = List<Window>(), i = 0, j = 0
   while i < ours.size and j < theirs.size {
+    invariant 0 <= i <= ours.size and 0 <= j <= theirs.size and are_apart(both)
+
+    // What's still to be found is in the windows that are left, and comes after all that's found.
+    invariant every minute: Int {
+      (covers(ours, minute) and covers(theirs, minute))
+        == (covers(both, minute) or (covers(ours[i..], minute) and covers(theirs[j..], minute)))
+    }
+
+    invariant if i < ours.size and j < theirs.size {
+      every each in both { each.end < max(ours[i].start, theirs[j].start) }
+    }
+
     start = max(ours[i].start, theirs[j].start)
     end = min(ours[i].end, theirs[j].end)
     if start < end { both.push(Window { start, end }) }
@@ -100,6 +113,19 @@ pub fn common(ours: [Window], theirs: [Window]) -> List<Window> {
   }
 
   both
+}
+
+// Since no two windows touch, minutes that follow one another are all in the same one.
+pub proof fn one_window_has_all(windows: [Window], start: Int, end: Int) {
+  require are_apart(windows) and start < end
+  claim (every minute in start..end { covers(windows, minute) })
+    == any window in windows { window.start <= start and end <= window.end }
+
+  if windows.first_where(each => each.start <= start < each.end) is some(window) {
+    prove not covers(windows, window.end)
+  } else {
+    prove not covers(windows, start)
+  }
 }
 
 // If a minute is fit, so is each record that speaks for it.
