@@ -1,21 +1,25 @@
-// Rules about `plan` that follow from its claims. Nothing calls them, but `stet prove` proves them.
+// Rules that follow from the claims of `plan` and `plan_job`. Nothing calls them, but `stet prove`
+// proves them.
 
 part proofs/outages
 
-import ./recoat { plan }
+import ./recoat { plan, plan_job }
 import ./src/curing {
-  aging_adds_up, gaps_keep_heat, has_come, knowing_less_never_helps, progress_keeps_to_the_sheet,
+  aging_adds_up, drying_keeps_to_the_sheet, gaps_keep_heat, has_come, knowing_less_never_helps,
+  progress_keeps_to_the_sheet,
 }
 import ./src/rules {
   Conditions, Rules, ages_as_steel_it_reached, fastest_aging, is_gap_over, max_wait_at, whole_wait,
 }
 import ./src/section { Sample, Section }
+import ./src/starts { StartSpan, offers }
 import ./src/timeline {
   Stretch, cover_all_time, describes, evidence, evidence_is_in_order, exposure_at,
   gaps_have_hottest_records, hottest_record_stands, is_weather_between, is_worst_of,
+  known_only_near_records,
 }
 import ./src/units { Temperature, end_of_time }
-import ./src/windows { covers }
+import ./src/windows { covers, fit_by_every_record, is_fit_at, suits }
 
 // Whatever the weather, no window begins before the shortest wait on the sheet is over, or lasts
 // past the longest. This is in plain minutes, so it doesn't depend on how progress is counted.
@@ -179,5 +183,68 @@ pub proof fn lost_records_never_help(rules: Rules, full: Section, patchy: Sectio
       knowing_less_never_helps(rules, more, less, full.coated_at, late + 1)
       prove has_come(guessed.latest, late)
     }
+  }
+}
+
+// From a span's first start until its last coat is dry, there are always records near enough on
+// both sides, and none of them is too cold, too humid or too wet for the new paint.
+pub proof fn wet_paint_meets_no_bad_record(
+  rules: Rules,
+  section: Section,
+  now: Int,
+  new_paint: Rules,
+  length: Int,
+  span: StartSpan,
+  minute: Int,
+  record: Sample,
+) {
+  require section.makes_sense(now) and span.first <= minute < span.dry_at
+  claim if plan_job(rules, section, now, new_paint, length) returns job and job.starts.has(span) {
+    section.has_records_around(minute)
+      and if section.speaks_for(record, minute, now) { suits(new_paint.limits, record) }
+  }
+
+  if plan_job(rules, section, now, new_paint, length) returns job and job.starts.has(span) {
+    weather = timeline.stretches(section, now)
+    prove offers(job.starts, span.first)
+    prove covers(job.plan.windows, span.first)
+    prove minute >= now and is_fit_at(new_paint, weather, minute)
+    known_only_near_records(weather, section, now, minute)
+    if section.speaks_for(record, minute, now) {
+      fit_by_every_record(new_paint, weather, section, now, minute, record)
+    }
+  }
+}
+
+// A coat is never called dry before the shortest drying time on its sheet has passed since the
+// job's end, nor after the forecast's last point. This is in plain minutes.
+pub proof fn dry_times_keep_to_the_sheet_and_the_forecast(
+  rules: Rules,
+  section: Section,
+  now: Int,
+  new_paint: Rules,
+  length: Int,
+  span: StartSpan,
+) {
+  spec hottest = new_paint.rows[new_paint.rows.size - 1]
+
+  require section.makes_sense(now)
+
+  claim if plan_job(rules, section, now, new_paint, length) returns job and job.starts.has(span) {
+    span.dry_at >= span.last + length + (hottest.dry_in else hottest.min_wait)
+      and section.forecast.samples.last() is some(point)
+      and span.dry_at <= point.at
+  }
+
+  if plan_job(rules, section, now, new_paint, length) returns job and job.starts.has(span) {
+    weather = timeline.stretches(section, now)
+    drying_keeps_to_the_sheet(new_paint, weather, span.last + length, span.dry_at)
+    prove span.dry_at >= span.last + length + hottest.drying_time()
+    prove offers(job.starts, span.first)
+    prove covers(job.plan.windows, span.first)
+    prove span.dry_at > now and is_fit_at(new_paint, weather, span.dry_at - 1)
+    known_only_near_records(weather, section, now, span.dry_at - 1)
+    prove section.has_records_around(span.dry_at - 1)
+    prove any point in section.forecast.samples { span.dry_at <= point.at }
   }
 }

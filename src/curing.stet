@@ -3,7 +3,7 @@
 import ./progress { Run, total }
 import ./rules {
   Rules, coldest_row_ages_slowest, fastest_aging, gap_is_the_worst_case, hottest_row_cures_fastest,
-  is_gap_over, slowest_curing, slowest_drying, whole_wait,
+  hottest_row_dries_fastest, is_gap_over, slowest_curing, slowest_drying, whole_wait,
 }
 import ./timeline { Stretch, are_in_order, cover_all_time, exposure_at }
 import ./units { Time, end_of_time }
@@ -176,6 +176,18 @@ pub proof fn longer_dries_more(
 
   if weather.size > 0 {
     longer_dries_more(rules, weather[..weather.size - 1], from, until, sooner, later)
+  }
+}
+
+// No weather dries a coat faster than the hottest row does.
+pub proof fn drying_keeps_to_the_sheet(rules: Rules, weather: [Stretch], from: Int, until: Int) {
+  require are_in_order(weather) and every each in weather { each.start <= each.end }
+  claim dried(rules, weather, from, until) * rules.hottest_row().drying_time()
+    <= max(0, min(until, weather.last()?.end else from) - from) * whole_wait
+
+  if weather.last() is some(last) {
+    drying_keeps_to_the_sheet(rules, weather[..weather.size - 1], from, until)
+    hottest_row_dries_fastest(rules, last.exposure)
   }
 }
 
