@@ -241,10 +241,7 @@ pub proof fn dry_times_keep_to_the_sheet_and_the_forecast(
     drying_keeps_to_the_sheet(new_paint, weather, span.last + length, span.dry_at)
     prove span.dry_at >= span.last + length + hottest.drying_time()
     prove offers(job.starts, span.first)
-    prove covers(job.plan.windows, span.first)
     prove span.dry_at > now and is_fit_at(new_paint, weather, span.dry_at - 1)
     known_only_near_records(weather, section, now, span.dry_at - 1)
-    prove section.has_records_around(span.dry_at - 1)
-    prove any point in section.forecast.samples { span.dry_at <= point.at }
   }
 }

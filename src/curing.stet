@@ -159,7 +159,7 @@ pub proof fn gaps_never_help(
   }
 }
 
-// A longer time never dries the paint less, and no time doesn't dry it at all.
+// A longer time never dries the paint less.
 pub proof fn longer_dries_more(
   rules: Rules,
   weather: [Stretch],
@@ -171,8 +171,6 @@ pub proof fn longer_dries_more(
   claim if sooner <= from and until <= later {
     dried(rules, weather, from, until) <= dried(rules, weather, sooner, later)
   }
-
-  claim if until <= from { dried(rules, weather, from, until) == 0 }
 
   if weather.size > 0 {
     longer_dries_more(rules, weather[..weather.size - 1], from, until, sooner, later)

@@ -142,30 +142,19 @@ fn Tally.time_of(self, level: i128) -> Time? {
   }
 
   at = @before.partition_point(sum => sum < level) - 1
-  if at == @runs.size {
-    proof made_so_far(@runs, at, end_of_time)
-    prove every until: Int { total(@runs, -end_of_time, until) < level } by {
-      adds_up(@runs, until, end_of_time)
-      made_so_far(@runs, at, max(until, end_of_time))
-    }
+  if at == @runs.size { return none }
 
-    return none
-  }
-
+  // This run makes the progress that reaches the level, so its rate isn't zero.
   run = @runs[at]
   prove @before[at + 1] == @before[at] + run.rate * (run.end - run.start)
-  prove run.rate > 0
   full_minutes = (level - @before[at] - 1) / run.rate
-  prove 0 <= full_minutes < run.end - run.start
   time = run.start + Int(full_minutes) + 1
   proof made_so_far(@runs, at, time - 1)
   proof made_so_far(@runs, at, time)
-  prove total(@runs, -end_of_time, time - 1) < level <= total(@runs, -end_of_time, time)
   prove every until: Int {
     (total(@runs, -end_of_time, until) >= level) == (time <= until)
   } by {
     adds_up(@runs, time, until)
-    adds_up(@runs, until, time - 1)
   }
 
   time

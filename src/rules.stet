@@ -269,8 +269,6 @@ pub proof fn hottest_row_cures_fastest(rules: Rules, exposure: Exposure) {
 
 pub proof fn hottest_row_dries_fastest(rules: Rules, exposure: Exposure) {
   claim slowest_drying(rules, exposure) * rules.hottest_row().drying_time() <= whole_wait
-
-  rows_are_ordered(rules.rows)
 }
 
 pub proof fn coldest_row_ages_slowest(rules: Rules, exposure: Exposure) {

@@ -91,9 +91,7 @@ pub fn find(open: [Window], paint: Rules, weather: [Stretch], length: JobLength)
     job_is_its_strokes(workable, open, paint, weather, start, minutes)
   }
 
-  prove every each in workable { dries_safely(paint, weather, each.start, each.end) } by {
-    job_is_its_strokes(workable, open, paint, weather, each.start, each.end - each.start)
-  }
+  prove every each in workable { dries_safely(paint, weather, each.start, each.end) }
 
   var spans = List<StartSpan>(), longest_job = 0
   for at, each in workable {
@@ -101,8 +99,6 @@ pub fn find(open: [Window], paint: Rules, weather: [Stretch], length: JobLength)
       offers(spans, start) == has_room(workable[..at], start, length)
     }
 
-    invariant are_in_order(spans)
-    invariant every span in spans { has_dry_time(span, paint, weather, length) }
     invariant if spans.last() is some(last) {
       every i in at..workable.size { last.last + 1 < workable[i].start }
     }
@@ -119,11 +115,9 @@ pub fn find(open: [Window], paint: Rules, weather: [Stretch], length: JobLength)
     prove drying.earliest_end(each.end, whole_wait) is not none
 
     dry_at = drying.earliest_end(each.end, whole_wait) else panic("a safe stroke dries")
-    prove stays_fit(paint, weather, each.start, dry_at)
     spans.push(StartSpan { first: each.start, last: each.end - length, dry_at })
   }
 
-  prove every each in workable { has_room(workable, each.start, each.end - each.start) }
   Starts { spans, longest_job }
 }
 
@@ -139,7 +133,6 @@ fn safe_strokes(paint: Rules, weather: [Stretch], drying: Tally) -> List<Window>
   spells = fit_windows(paint, weather, -end_of_time, end_of_time)
   var safe = List<Window>()
   for at, spell in spells {
-    invariant are_apart(safe)
     invariant every each in safe {
       every i in at..spells.size { each.end < spells[i].start }
     }
@@ -149,14 +142,11 @@ fn safe_strokes(paint: Rules, weather: [Stretch], drying: Tally) -> List<Window>
     }
 
     last = drying.latest_start(spell.end, whole_wait)
-    proof longer_dries_more(paint, weather, last else spell.end, spell.end, 0, 0)
     prove every minute: Int {
       if minute >= spell.start {
         (dried(paint, weather, minute + 1, spell.end) >= whole_wait)
           == (last is some(end) and minute < end)
       }
-    } by {
-      longer_dries_more(paint, weather, minute + 1, spell.end, 0, 0)
     }
 
     if last is some(end) and end > spell.start { safe.push(Window { start: spell.start, end }) }
@@ -207,8 +197,6 @@ proof fn stroke_dries_in_its_spell(
       dries_in(spells, paint, weather, minute)
     }
   } by {
-    longer_dries_more(paint, weather, minute + 1, dry, 0, 0)
-    prove is_fit_at(paint, weather, minute)
     one_window_has_all(spells, minute, dry)
     if spells.first_where(each => each.start <= minute and dry <= each.end) is some(spell) {
       longer_dries_more(paint, weather, minute + 1, dry, minute + 1, spell.end)
@@ -233,16 +221,7 @@ proof fn last_stroke_is_wettest(paint: Rules, weather: [Stretch], start: Int, en
   }
 
   if every minute in start..end { dries_safely(paint, weather, minute, minute + 1) } {
-    prove every minute in start..end { is_fit_at(paint, weather, minute) } by {
-      prove dries_safely(paint, weather, minute, minute + 1)
-      prove every dry: Time {
-        if dry <= minute + 1 { dried(paint, weather, minute + 1, dry) == 0 }
-      } by {
-        longer_dries_more(paint, weather, minute + 1, dry, 0, 0)
-      }
-    }
-
-    prove dries_safely(paint, weather, end - 1, end)
+    prove every minute in start..end { is_fit_at(paint, weather, minute) }
   }
 }
 

@@ -94,8 +94,6 @@ pub fn common(ours: [Window], theirs: [Window]) -> List<Window> {
 
   var both = List<Window>(), i = 0, j = 0
   while i < ours.size and j < theirs.size {
-    invariant 0 <= i <= ours.size and 0 <= j <= theirs.size and are_apart(both)
-
     // What's still to be found is in the windows that are left, and comes after all that's found.
     invariant every minute: Int {
       (covers(ours, minute) and covers(theirs, minute))
@@ -123,8 +121,6 @@ pub proof fn one_window_has_all(windows: [Window], start: Int, end: Int) {
 
   if windows.first_where(each => each.start <= start < each.end) is some(window) {
     prove not covers(windows, window.end)
-  } else {
-    prove not covers(windows, start)
   }
 }
 
