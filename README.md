@@ -2,8 +2,9 @@
 
 A library for C that says when another coat of paint may go on. It compiles a paint's data sheet
 into curing rules. Then, from one section's readings and forecast, it adds up how far the last coat
-has cured, and returns the windows for the next one, or says that sanding is needed first. The
-caller keeps the sensors, the clock and the crews. NOTES.md has the choices that the brief left open.
+has cured, and returns the windows for the next one, or says that sanding is needed first. It
+can also say when a whole job can start. The caller keeps the sensors, the clock and the crews.
+NOTES.md has the choices that the brief left open.
 
 ## Try it
     stet build --lib c recoat.stet -o dist/c
@@ -28,6 +29,29 @@ The two times are when the last coat went on, and now. They're in UTC, as is the
       sand from   2027-09-18T03:28
       note        180 min have no readings
 
+## A whole job
+A window only says that one stroke may go on. For a job, give its minutes and the new paint's sheet:
+
+    dist/next_coat --job 180 examples/topcoat.sheet examples/primer.sheet 2027-09-14T15:00 2027-09-14T21:00 examples/sunny.csv
+
+A job may start if all of it lies in a window, and the weather is known to be within the new paint's
+limits until its last stroke is dry. Here the night's cold rules out the first window:
+
+    Meadowlark 400 epoxy primer
+    Next coat: Bluestem 700 urethane topcoat
+
+    examples/sunny.csv is 100% cured, and may be painted in these windows
+      window      2027-09-14T21:00 to 2027-09-15T03:00
+      window      2027-09-15T15:00 to 2027-09-15T21:33
+      ready at    2027-09-14T19:54
+      sand from   2027-09-15T21:33
+      job         180 min, may start at these times
+      start       2027-09-15T15:00 to 2027-09-15T18:33, dry by 2027-09-15T23:33
+      longest job 393 min
+
+Unlike a window's end, the last start is allowed too, and `dry by` is for a job that begins then.
+The longest job is the longest that would have a start, whatever length you asked for.
+
 ## A data sheet
     # A line that begins with # is a comment.
     product: Meadowlark 400 epoxy primer
@@ -41,6 +65,13 @@ The two times are when the last coat went on, and now. They're in UTC, as is the
 All four settings and at least one row are required, in any order. A row gives the minimum and the
 maximum wait at a temperature of the steel, in `min`, `h` or `d`, and may not wait longer than a
 colder row.
+
+A row may end with the time until its paint is safe from the weather, written as a wait is:
+
+    at 10 C: 8 h to 5 d, dry in 4 h
+
+That may not be longer than the row's minimum wait, or than a colder row's drying time. Either every
+row has one or none does. **On a sheet with none, each row's minimum wait is its drying time.**
 
 On steel that's hotter than the hottest row, that row's maximum wait is halved for each 10 C, or
 part of 10 C, over it, unless it's unlimited. Its minimum wait stays. **The halving is a rule of
@@ -88,7 +119,20 @@ int main(void) {
   recoat_drop_Rules(&rules.ok);
 }
 ```
-That prints `Paint from minute 120 to 180.`
+That prints `Paint from minute 120 to 180.` For a job, also pass the new paint's rules, which may be
+the same ones, and a length from 1 to 525,600 minutes:
+
+```c
+recoat_JobOrBadInput job = recoat_plan_job(&rules.ok, &section, /* now */ 10, &topcoat.ok, 180);
+if (job.kind != recoat_JobOrBadInput_ok) return 1;  // job.failed says where and why.
+
+for (size_t i = 0; i < job.ok.starts.size; i++) {
+  recoat_StartSpan span = job.ok.starts.data[i];
+  printf("Start from minute %lld through %lld.\n", (long long)span.first, (long long)span.last);
+}
+
+recoat_drop_Job(&job.ok);  // This frees job.ok.plan too, which is the last coat's plan.
+```
 
 - If your sensors are finer than a tenth, round the steel down, and the air and the humidity up, as
   hosts/c/next_coat.c does. The nearest tenth may be on the wrong side of a limit.
@@ -102,6 +146,8 @@ That prints `Paint from minute 120 to 180.`
 - `plan` keeps no state, so pass all the readings since the last coat, and the one before it. A
   million samples take about 0.2 s and 110 MB, or 140 MB if all are hotter than the sheet. Threads
   may share one set of rules.
+- `plan_job` takes about a tenth longer than `plan`, and 25 MB more for a million samples, however
+  long the job or the drying. If every other sample is followed by a gap, it takes half as long again.
 
 ## What's proved
 ### Plans
@@ -142,19 +188,40 @@ src/rules.stet and src/timeline.stet.
 - A plan is refused just when a number is out of range, samples are out of order, or a reading is
   later than now. The input that a refusal names has the fault that it gives.
 
+### Jobs
+These hold on the same terms. The claims are on `plan_job` in recoat.stet, in proved.stet, and in
+src/starts.stet and src/rules.stet.
+- A minute is a start just when each minute of the job is in a window of the last coat's plan, and
+  the weather is known and within the new paint's limits from then until the coat is dry. Drying is
+  counted from the job's end, by the warmest row that the steel stayed at or above, and each
+  minute's share is rounded down. The spans are in order, and no two touch.
+- A span's dry time is just when a job at its last start is dry. That's never sooner after the job's
+  end than the shortest drying time on the sheet, and never later than the forecast's last point.
+- From a span's first start until its dry time, each minute is between two records that are no
+  further apart than the larger `max_spacing`. The nearest record on either side is within the new
+  paint's limits, with the same records counted as for a window.
+- A job of the longest length has a start, unless that's 0, and no longer one has.
+- The verdict is `paint` just when there's a start, and `sand_first` just when the latest time has
+  come. The job's plan is the one that `plan` returns.
+- A job is refused just when its length is out of range, or a plan would be refused. The input that
+  a refusal names has the fault that it gives.
+
 ### Sheets
 These take each line as the library reads it. The claims are on `compile` in src/sheet.stet.
 - The rules have every row and setting that a line gives, and no others. Their rows go from cold to
   hot, none waits longer than a colder one, and each maximum wait is longer than its minimum.
+- No drying time is longer than its row's minimum wait, or than a colder row's drying time. Either
+  every row has one or none does.
 - A sheet is refused just when a line can't be read, a setting or a row's temperature is given
-  twice, a row waits longer than a colder one, or something that's required is missing. The line
-  that a refusal names has the fault that it gives.
+  twice, a row waits or dries for longer than a colder one, only some rows have a drying time, or
+  something that's required is missing. The line that a refusal names has the fault that it gives.
 
 No input causes an overflow or an index out of range in the library's own code.
 
 ## What's only tested
-- Reading one line of a sheet: its words, numbers and units, and whether it can be read at all.
-  Tests read back every value of each limit, and generated sheets in each unit and in any order.
+- Reading one line of a sheet: its words, numbers and units, and whether it can be read at all,
+  which a row can't if its own times are out of order. Tests read back every value of each limit,
+  and generated sheets in each unit and in any order.
 - The dew point, which comes from the Magnus formula and is rounded up to a tenth. Its range is
   checked on every call. Tests try every temperature and humidity that's accepted against that
   formula run backward, and against the Hyland-Wexler equation. By the latter it's never over 0.1 C
@@ -163,8 +230,9 @@ No input causes an overflow or an index out of range in the library's own code.
   wherever the dew point is below 0 C. It keeps to the same bounds, except in air below -50 C, where
   it may be up to 1.4 C too low.
 - The numbers in `gap_minutes`, `hot_minutes` and `cured_percent`, the choice between
-  `no_window_yet` and `will_need_sanding`, and how little a rounded wait loses. Whole plans are
-  compared with a model that goes a minute at a time, on generated sheets and weather.
+  `no_window_yet` and `will_need_sanding`, and how little a rounded wait or drying time loses. Whole
+  plans and jobs are compared with a model that goes a minute at a time, on generated sheets and
+  weather.
 - The C interface and the small caller, with its rounding of records to tenths, by test/hosts.sh.
 
 A sensor that's stuck at a plausible value isn't detected. Running out of memory ends the process,
