@@ -1,14 +1,7 @@
 # Notes
 
 ## Open questions
-Each has the answer that the library gives today.
-
-1. **Should the longest job stop at 525,600 minutes?** It doesn't, so a forecast with over a year of
-   unbroken fit weather can give a longest job that would be refused as a length.
-2. **Should a job's verdict allow for its length and its drying?** It's chosen just as a plan's is.
-   So it's `will_need_sanding` if the forecast reaches the latest time but ends before the coat
-   could dry, though a longer forecast may bring a start. And it's `no_window_yet` if the forecast
-   ends before the latest time, even when too little of the maximum wait is left for the job.
+None.
 
 ## Rules that must always hold
 1. I'm never told to paint before the last coat has had its minimum wait.
@@ -24,6 +17,8 @@ Each has the answer that the library gives today.
 8. I'm never given a start unless the whole job lies in a window, and the weather is known to suit
    the new paint until its last stroke is dry.
 9. Every start that meets those terms is offered to me.
+10. A sheet in Fahrenheit gets the same answers as one in Celsius that gives the same temperatures.
+11. A sheet that's all in Celsius gets the answers that it got before sheets could be in Fahrenheit.
 
 ## Other rules
 - Waits between two rows aren't interpolated. The minimum wait is the colder row's, and the maximum
@@ -74,6 +69,9 @@ Each has the answer that the library gives today.
 - A humidity of 0% is refused, as the mark of a dead sensor.
 - A sheet's dew point margin has to be above zero, each maximum wait has to be longer than its
   minimum, and no wait may be over 100 years.
+- A sheet's Fahrenheit is never rounded to a tenth of a degree Celsius. 60 F is between 15.5 C and
+  15.6 C, so steel at 15.5 C is colder than that row, steel at 15.6 C is warmer, and a row at either
+  isn't a repeat of it. The 18 F steps above the hottest row are counted from just where it is.
 - A sheet's lines end with LF or CR LF. Any other line break inside a line is refused, even in a
   comment, since it could hide a row.
 - A wait or a drying time has to come to whole minutes.
@@ -81,6 +79,13 @@ Each has the answer that the library gives today.
 - Drying is counted from the job's end, by the colder of two records and then the colder of two rows.
   Steel that's colder than every row doesn't dry, but it may be painted if it's within the limits.
 - Once a job has ended, the last coat's limits and its maximum wait no longer matter.
+- The longest job isn't capped, so a forecast with over a year of unbroken fit weather can give one
+  that would be refused as a length.
+- A job's verdict is chosen just as a plan's is, and doesn't allow for its length or its drying. So
+  it's `will_need_sanding` if the forecast reaches the latest time but ends before the coat could
+  dry, though a longer forecast may bring a start. And it's `no_window_yet` if the forecast ends
+  before the latest time, even when too little of the maximum wait is left for the job.
 - If a job's length and some other input are both at fault, the refusal names the length.
 - The small caller rounds the steel down to a tenth, so steel that's less than 0.1 C over a row ages
-  as that row does. The same goes for each 10 C step above the hottest row.
+  as that row does. The same goes for each 10 C step above the hottest row. A limit in Fahrenheit
+  may lie between two tenths, and then the steel has to reach the higher: 1.7 C for 35 F.
