@@ -18,7 +18,7 @@ import ./src/timeline {
   gaps_have_hottest_records, hottest_record_stands, is_weather_between, is_worst_of,
   known_only_near_records,
 }
-import ./src/units { Temperature, end_of_time }
+import ./src/units { SheetTemperature, end_of_time, in_fahrenheit }
 import ./src/windows { covers, fit_by_every_record, is_fit_at, suits }
 
 // Whatever the weather, no window begins before the shortest wait on the sheet is over, or lasts
@@ -38,9 +38,9 @@ pub proof fn windows_keep_to_the_sheet(rules: Rules, section: Section, now: Int,
 }
 
 // A record at least this hot speaks for the minute.
-pub spec fn reaches(steel: Temperature, section: Section, now: Int, minute: Int) -> Bool {
+pub spec fn reaches(steel: SheetTemperature, section: Section, now: Int, minute: Int) -> Bool {
   any record in section.readings.samples + section.forecast.samples {
-    section.speaks_for(record, minute, now) and record.steel >= steel
+    section.speaks_for(record, minute, now) and in_fahrenheit(record.steel) >= steel
   }
 }
 
@@ -51,7 +51,7 @@ pub proof fn no_minute_ages_too_slowly(
   section: Section,
   now: Int,
   minute: Int,
-  steel: Temperature,
+  steel: SheetTemperature,
 ) {
   require section.makes_sense(now) and -end_of_time <= minute < end_of_time
   claim if timeline.stretches(section, now) returns weather
@@ -75,7 +75,7 @@ pub proof fn heat_ends_the_windows(
   rules: Rules,
   section: Section,
   now: Int,
-  steel: Temperature,
+  steel: SheetTemperature,
   from: Int,
   until: Int,
 ) {
@@ -147,10 +147,10 @@ pub proof fn silence_is_an_outage(patchy: Section, full: Section, now: Int, from
 pub spec fn keeps_hot_records(rules: Rules, patchy: Section, full: Section) -> Bool {
   limit = rules.hottest_row().steel
   (every reading in full.readings.samples {
-    reading.steel <= limit or patchy.readings.samples.has(reading)
+    in_fahrenheit(reading.steel) <= limit or patchy.readings.samples.has(reading)
   })
     and every point in full.forecast.samples {
-      point.steel <= limit or patchy.forecast.samples.has(point)
+      in_fahrenheit(point.steel) <= limit or patchy.forecast.samples.has(point)
     }
 }
 

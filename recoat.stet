@@ -6,11 +6,11 @@ must only panic explicitly
 
 import ./src/curing { aged, cured, has_come }
 import ./src/rules { Exposure, Rules, whole_wait }
-import ./src/section { BadInput, Sample, Section }
+import ./src/section { BadInput, Sample, Section, are_sound }
 import ./src/sheet
 import ./src/starts { StartSpan, can_start, has_dry_time, is_longest, offers }
 import ./src/timeline { Stretch, count_minutes, exposure_at }
-import ./src/units { Celsius, JobLength, Minute, Time, end_of_time }
+import ./src/units { Fahrenheit, JobLength, Minute, Time, end_of_time, fahrenheit, in_fahrenheit }
 import ./src/windows { Window, covers, fit_windows, is_fit_at, fit_by_every_record, suits }
 
 // For a job, read "start" in place of "window".
@@ -142,7 +142,7 @@ export fn plan(rules: Rules, section: Section, now: Minute) -> Plan fails BadInp
     every sample: Sample {
       if section.is_current(sample)
           and section.coated_at <= sample.at < (result.latest else end_of_time)
-          and every row in rules.rows { sample.steel > row.steel } {
+          and every row in rules.rows { in_fahrenheit(sample.steel) > row.steel } {
         result.hot_minutes > 0
       }
     }
@@ -277,13 +277,14 @@ fn plan_in(stretches: [Stretch], rules: Rules, section: Section, now: Time) -> P
 }
 
 // Counts the minutes from the coat until the deadline when the steel is hotter than the limit.
-fn minutes_over(limit: Celsius, section: Section, weather: [Stretch], deadline: Time) -> Int {
+fn minutes_over(limit: Fahrenheit, section: Section, weather: [Stretch], deadline: Time) -> Int {
   proved require timeline.cover_all_time(weather)
   proved require -end_of_time <= section.coated_at <= end_of_time
+  proved require are_sound(section.readings.samples) and are_sound(section.forecast.samples)
   claim every sample: Sample {
     if section.is_current(sample)
         and section.coated_at <= sample.at < deadline
-        and sample.steel > limit {
+        and in_fahrenheit(sample.steel) > limit {
       result > 0
     }
   }
@@ -306,8 +307,8 @@ fn minutes_over(limit: Celsius, section: Section, weather: [Stretch], deadline: 
   in_stretches + in_gaps
 }
 
-fn is_over(limit: Celsius, exposure: Exposure) -> Bool {
-  exposure is :known(known) and known.warmest_steel > limit
+fn is_over(limit: Fahrenheit, exposure: Exposure) -> Bool {
+  exposure is :known(known) and fahrenheit(known.warmest_steel) > limit
 }
 
 fn verdict_for(can_paint: Bool, latest: Minute?, now: Minute, weather: [Stretch]) -> Verdict {

@@ -53,7 +53,8 @@ proof fn heat_survives(
 proof fn still_speaks(rules: Rules, patchy: Section, full: Section, now: Int, minute: Int) {
   require lacks_records_of(patchy, full) and keeps_hot_records(rules, patchy, full)
   claim every record in full.readings.samples + full.forecast.samples {
-    if record.steel > rules.hottest_row().steel and full.speaks_for(record, minute, now) {
+    if in_fahrenheit(record.steel) > rules.hottest_row().steel
+        and full.speaks_for(record, minute, now) {
       patchy.speaks_for(record, minute, now)
         and (patchy.readings.samples + patchy.forecast.samples).has(record)
     }

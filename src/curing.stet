@@ -6,7 +6,7 @@ import ./rules {
   hottest_row_dries_fastest, is_gap_over, slowest_curing, slowest_drying, whole_wait,
 }
 import ./timeline { Stretch, are_in_order, cover_all_time, exposure_at }
-import ./units { Time, end_of_time }
+import ./units { Time, end_of_time, in_fahrenheit }
 
 // How much of the minimum wait passes between two times, at the least.
 pub spec fn cured(rules: Rules, weather: [Stretch], from: Int, until: Int) -> Int {
@@ -105,7 +105,8 @@ pub fn drying_runs(rules: Rules, weather: [Stretch]) -> List<Run> {
 // The minutes between two times when the steel is known to have been warm enough to cure.
 spec fn warm_minutes(rules: Rules, weather: [Stretch], from: Int, until: Int) -> Int {
   weather.sum(each => {
-    is_warm = each.exposure is :known(known) and known.coldest_steel >= rules.limits.min_curing
+    is_warm = each.exposure is :known(known)
+      and in_fahrenheit(known.coldest_steel) >= rules.limits.min_curing
     if is_warm { overlap(each, from, until) } else { 0 }
   })
 }

@@ -1,6 +1,9 @@
 // A paint's curing rules: how fast a coat cures and ages, and what weather is fit for the next.
 
-import ./units { Celsius, Humidity, Percent, Temperature }
+import ./units {
+  CondensationPoint, Fahrenheit, Humidity, Percent, SheetTemperature, Temperature, fahrenheit,
+  in_fahrenheit,
+}
 
 // The progress that makes up one whole wait. Any whole number of minutes, hours or days up to 36
 // divides it, as do 48, 72, 90 and so on, so those waits are counted with no rounding at all.
@@ -13,22 +16,22 @@ pub type Rate = Int where 0 <= it <= whole_wait
 pub type Wait = Int where 1 <= it <= 100 * 365 * 24 * 60
 
 // A margin of zero would allow painting on steel that's just getting wet.
-pub type Margin = Temperature where it > 0
+pub type Margin = Fahrenheit where 0 < it <= 270
 
 // The waits at one steel temperature. Some paints have no maximum wait, and some sheets don't say
 // how long the paint takes to be safe from the weather.
-pub data Row { steel: Temperature, min_wait: Wait, max_wait: Wait?, dry_in: Wait? = none }
+pub data Row { steel: SheetTemperature, min_wait: Wait, max_wait: Wait?, dry_in: Wait? = none }
 
 pub fn Row.drying_time(self) -> Wait { @dry_in else @min_wait }
 
-pub data Limits { min_curing: Temperature, max_humidity: Humidity, dew_margin: Margin }
+pub data Limits { min_curing: SheetTemperature, max_humidity: Humidity, dew_margin: Margin }
 
 // The extremes of the weather over a stretch of time.
 pub data Conditions {
-  coldest_steel: Celsius,
+  coldest_steel: Temperature,
   warmest_steel: Temperature,
   highest_humidity: Percent,
-  highest_condensation_point: Celsius,
+  highest_condensation_point: CondensationPoint,
 }
 
 // What the records say of a stretch of time. Of a gap, they only give the hottest steel at its ends
@@ -83,13 +86,13 @@ pub fn Rules.curing_rate(self, exposure: Exposure) -> Rate {
 
   // Time in a gap, or below the minimum curing temperature, never counts.
   claim if result > 0 {
-    exposure is :known(known) and known.coldest_steel >= @limits.min_curing
+    exposure is :known(known) and in_fahrenheit(known.coldest_steel) >= @limits.min_curing
   }
 
   // The paint never cures faster than the sheet promises for a temperature that the steel kept to.
   claim if result > 0 and exposure is :known(known) {
     any row in @rows {
-      row.steel <= known.coldest_steel and result * row.min_wait <= whole_wait
+      row.steel <= in_fahrenheit(known.coldest_steel) and result * row.min_wait <= whole_wait
     }
   }
 
@@ -104,7 +107,8 @@ pub fn Rules.drying_rate(self, exposure: Exposure) -> Rate {
   // The paint never dries faster than the sheet promises for a temperature that the steel kept to.
   claim if result > 0 {
     exposure is :known(known) and any row in @rows {
-      row.steel <= known.coldest_steel and result * (row.dry_in else row.min_wait) <= whole_wait
+      row.steel <= in_fahrenheit(known.coldest_steel)
+        and result * (row.dry_in else row.min_wait) <= whole_wait
     }
   }
 
@@ -115,7 +119,7 @@ pub fn Rules.drying_rate(self, exposure: Exposure) -> Rate {
 // Returns the row that the paint cures and dries by, unless it may be too cold for that.
 fn Rules.curing_row(self, exposure: Exposure) -> Row? {
   :known(known) = exposure else return none
-  steel = known.coldest_steel
+  steel = fahrenheit(known.coldest_steel)
   if steel < @limits.min_curing { return none }
 
   try @rows.last_where(row => row.steel <= steel)
@@ -128,15 +132,15 @@ pub fn Rules.aging_rate(self, exposure: Exposure) -> Rate {
 
   // The paint never ages more slowly than the sheet says for a temperature that the steel reached.
   claim every row in @rows {
-    is_reached = if exposure is :known(known) { known.warmest_steel >= row.steel }
+    is_reached = if exposure is :known(known) { in_fahrenheit(known.warmest_steel) >= row.steel }
     if row.max_wait is some(wait) and is_reached { result * wait >= whole_wait }
   }
 
   proof rows_are_ordered(@rows)
 
   steel = match exposure {
-    :known(known) => known.warmest_steel
-    :gap(some(recorded)) => max(recorded, @hottest_row().steel)
+    :known(known) => fahrenheit(known.warmest_steel)
+    :gap(some(recorded)) => max(fahrenheit(recorded), @hottest_row().steel)
     :gap(none) => @hottest_row().steel
   }
 
@@ -146,21 +150,22 @@ pub fn Rules.aging_rate(self, exposure: Exposure) -> Rate {
 }
 
 // The painters' rule of thumb: a row's maximum wait halves for each 10 C, or part of 10 C, by which
-// the steel is hotter than the row.
-fn shortened(wait: Wait, row_steel: Temperature, steel: Temperature) -> Wait {
-  claim result == halved(wait, steel.units - row_steel.units)
+// the steel is hotter than the row. 10 C is 18 F.
+fn shortened(wait: Wait, row_steel: SheetTemperature, steel: SheetTemperature) -> Wait {
+  claim result == halved(wait, steel - row_steel)
 
   if steel <= row_steel { return wait }
-  max(1, wait >> (steel.units - row_steel.units).ceil_div(100))
+  max(1, wait >> (steel - row_steel).units.ceil_div(1800))
 }
 
 pub fn Rules.hottest_row(self) -> Row { @rows[@rows.size - 1] }
 
 // Returns whether a coat may go on in this weather, if the one below is ready.
 pub fn Rules.is_fit_to_paint(self, conditions: Conditions) -> Bool {
-  conditions.coldest_steel >= @limits.min_curing
+  steel = fahrenheit(conditions.coldest_steel)
+  steel >= @limits.min_curing
     and conditions.highest_humidity <= @limits.max_humidity
-    and conditions.coldest_steel - @limits.dew_margin >= conditions.highest_condensation_point
+    and steel - @limits.dew_margin >= fahrenheit(conditions.highest_condensation_point)
 }
 
 // The rate of the warmest row that the steel was sure to reach, rounded down.
@@ -168,8 +173,9 @@ pub spec fn slowest_curing(rules: Rules, exposure: Exposure) -> Int {
   claim 0 <= result <= whole_wait
 
   :known(known) = exposure else return 0
-  at = rules.rows.find_last_where(row => row.steel <= known.coldest_steel) else return 0
-  if known.coldest_steel >= rules.limits.min_curing {
+  at = rules.rows.find_last_where(row => row.steel <= in_fahrenheit(known.coldest_steel))
+    else return 0
+  if in_fahrenheit(known.coldest_steel) >= rules.limits.min_curing {
     whole_wait / rules.rows[at].min_wait
   } else {
     0
@@ -181,44 +187,51 @@ pub spec fn slowest_drying(rules: Rules, exposure: Exposure) -> Int {
   claim 0 <= result <= whole_wait
 
   :known(known) = exposure else return 0
-  at = rules.rows.find_last_where(row => row.steel <= known.coldest_steel) else return 0
+  at = rules.rows.find_last_where(row => row.steel <= in_fahrenheit(known.coldest_steel))
+    else return 0
   time = rules.rows[at].dry_in else rules.rows[at].min_wait
-  if known.coldest_steel >= rules.limits.min_curing { whole_wait / time } else { 0 }
+  if in_fahrenheit(known.coldest_steel) >= rules.limits.min_curing { whole_wait / time } else { 0 }
 }
 
-// The rate for the warmest steel, rounded up. In a gap that's no cooler than the hottest row.
+// The rate for the warmest steel, rounded up.
 pub spec fn fastest_aging(rules: Rules, exposure: Exposure) -> Int {
   claim 0 <= result <= whole_wait
 
-  hottest = rules.hottest_row().steel
-  recorded = exposure.warmest_steel() else hottest
-  steel = if exposure is :gap(_) and recorded < hottest { hottest } else { recorded }
-  wait = max_wait_at(rules, steel) else return 0
+  wait = max_wait_at(rules, aging_steel(rules, exposure)) else return 0
   (whole_wait + wait - 1) / wait
+}
+
+// The warmest steel. In a gap that's no cooler than the hottest row.
+spec fn aging_steel(rules: Rules, exposure: Exposure) -> SheetTemperature {
+  hottest = rules.hottest_row().steel
+  warmest = exposure.warmest_steel() else return hottest
+  recorded = in_fahrenheit(warmest)
+  if exposure is :gap(_) and recorded < hottest { hottest } else { recorded }
 }
 
 // The maximum wait of the coldest row that the steel doesn't pass. If it passes them all, it's the
 // last row's, halved for how far. It's none if it's unlimited.
-pub spec fn max_wait_at(rules: Rules, steel: Temperature) -> Int? {
+pub spec fn max_wait_at(rules: Rules, steel: SheetTemperature) -> Int? {
   row = rules.rows[rules.rows.find_where(row => steel <= row.steel) else (rules.rows.size - 1)]
   wait = row.max_wait else return none
-  halved(wait, steel.units - row.steel.units)
+  halved(wait, steel - row.steel)
 }
 
-// What's left of a wait on steel that's this many tenths of a degree hotter than its row.
-pub spec fn halved(wait: Wait, tenths_over: Int) -> Int {
+// What's left of a wait on steel that's this much hotter than its row.
+pub spec fn halved(wait: Wait, over: Fahrenheit) -> Int {
   claim 1 <= result <= wait
-  decreases tenths_over
+  decreases over.units
 
-  if tenths_over <= 0 { wait } else { max(1, halved(wait, tenths_over - 100) / 2) }
+  if over <= 0 { wait } else { max(1, halved(wait, over - 18) / 2) }
 }
 
 // It's a gap, and it has a record as hot as the other's steel if that's hotter than the sheet.
 pub spec fn is_gap_over(rules: Rules, gap: Exposure, other: Exposure) -> Bool {
   gap is :gap(hottest)
-    and if other.warmest_steel() is some(steel) and steel > rules.hottest_row().steel {
-      hottest is some(recorded) and recorded >= steel
-    }
+    and if other.warmest_steel() is some(steel)
+        and in_fahrenheit(steel) > rules.hottest_row().steel {
+          hottest is some(recorded) and recorded >= steel
+        }
 }
 
 // No weather cures more slowly than a gap. None ages faster, unless it's hotter than both the sheet
@@ -236,24 +249,18 @@ pub proof fn gap_is_the_worst_case(rules: Rules, gap: Exposure, other: Exposure)
 
 // Steel that's known to have reached a temperature ages at least as the sheet says for that, by
 // the rule of thumb if it's beyond the sheet. A gap does too, and at least as the hottest row.
-pub proof fn ages_as_steel_it_reached(rules: Rules, exposure: Exposure, steel: Temperature) {
-  spec is_reached = (exposure.warmest_steel() is some(warmest) and warmest >= steel)
+pub proof fn ages_as_steel_it_reached(rules: Rules, exposure: Exposure, steel: SheetTemperature) {
+  spec is_reached = (exposure.warmest_steel() is some(warmest) and in_fahrenheit(warmest) >= steel)
     or (exposure is :gap(_) and rules.hottest_row().steel >= steel)
 
   claim if is_reached and max_wait_at(rules, steel) is some(wait) {
     fastest_aging(rules, exposure) * wait >= whole_wait
   }
 
-  hottest = rules.hottest_row().steel
-  recorded = exposure.warmest_steel() else hottest
-  hotter_waits_no_longer(
-    rules,
-    steel,
-    if exposure is :gap(_) { max(recorded, hottest) } else { recorded },
-  )
+  hotter_waits_no_longer(rules, steel, aging_steel(rules, exposure))
 }
 
-proof fn hotter_waits_no_longer(rules: Rules, cooler: Temperature, hotter: Temperature) {
+proof fn hotter_waits_no_longer(rules: Rules, cooler: SheetTemperature, hotter: SheetTemperature) {
   claim if cooler <= hotter and max_wait_at(rules, cooler) is some(longer) {
     max_wait_at(rules, hotter) is some(wait) and wait <= longer
   }

@@ -1,18 +1,24 @@
-const limits = Limits { min_curing: 5, max_humidity: 85, dew_margin: 3 }
+import ./units { fahrenheit_difference }
+
+const limits = Limits {
+  min_curing: fahrenheit(5),
+  max_humidity: 85,
+  dew_margin: fahrenheit_difference(3),
+}
 
 fn primer() -> Rules {
   Rules("Primer", limits, [
-    Row { steel: 0, min_wait: 2880, max_wait: none },
-    Row { steel: 15, min_wait: 960, max_wait: 10_080 },
-    Row { steel: 25, min_wait: 480, max_wait: 4320 },
+    Row { steel: fahrenheit(0), min_wait: 2880, max_wait: none },
+    Row { steel: fahrenheit(15), min_wait: 960, max_wait: 10_080 },
+    Row { steel: fahrenheit(25), min_wait: 480, max_wait: 4320 },
   ])
 }
 
 fn weather(
-  coldest: Celsius,
+  coldest: Temperature,
   warmest: Temperature,
   humidity: Percent = 50,
-  dew: Celsius = -10,
+  dew: CondensationPoint = -10,
 ) -> Conditions {
   Conditions {
     coldest_steel: coldest,
@@ -26,7 +32,7 @@ fn wait_at(rate: Rate) -> Int? {
   if rate == 0 { none } else { whole_wait / rate }
 }
 
-fn min_wait(coldest: Celsius) -> Int? {
+fn min_wait(coldest: Temperature) -> Int? {
   wait_at(primer().curing_rate(:known(weather(coldest, 99))))
 }
 
@@ -61,7 +67,8 @@ test max_wait {
 
 test "the longest wait comes down to a minute across the whole range of temperatures" {
   longest = 100 * 365 * 24 * 60
-  expect shortened(longest, -100, 140) == 3 and shortened(longest, -100, 150) == 1
+  expect shortened(longest, fahrenheit(-100), fahrenheit(140)) == 3
+  expect shortened(longest, fahrenheit(-100), fahrenheit(150)) == 1
 }
 
 test "a gap doesn't cure, and ages as the hottest row does" {
@@ -76,7 +83,7 @@ test "a gap with a record that's hotter than the sheet ages as that record does"
 }
 
 test "steel that's colder than every row doesn't cure, but it does age" {
-  rules = Rules("Primer", limits, [Row { steel: 10, min_wait: 60, max_wait: 600 }])
+  rules = Rules("Primer", limits, [Row { steel: fahrenheit(10), min_wait: 60, max_wait: 600 }])
   expect rules.curing_rate(:known(weather(9.9, 9.9))) == 0
   expect wait_at(rules.aging_rate(:known(weather(-20, -20)))) == 600
 }

@@ -1,7 +1,10 @@
 // What the caller knows about one section of the tower, and the checks on it.
 
 import ./dew
-import ./units { Celsius, Humidity, Minute, Percent, Temperature, Time, end_of_time }
+import ./units {
+  Celsius, CondensationPoint, Fahrenheit, Humidity, Minute, Percent, Temperature, Time, end_of_time,
+  fahrenheit, in_fahrenheit,
+}
 
 // A reading, or one point of a forecast.
 pub data Sample {
@@ -179,13 +182,14 @@ fn Sample.fault(self) -> InputFault? {
 fn is_time(minute: Minute) -> Bool { Time.of(minute) is not none }
 
 // Returns the records whose steel is hotter than the limit, apart from any that are overruled.
-pub fn Section.records_over(self, limit: Celsius) -> List<Sample> {
+pub fn Section.records_over(self, limit: Fahrenheit) -> List<Sample> {
+  proved require are_sound(@readings.samples) and are_sound(@forecast.samples)
   claim every sample: Sample {
-    if @is_current(sample) and sample.steel > limit { result.has(sample) }
+    if @is_current(sample) and in_fahrenheit(sample.steel) > limit { result.has(sample) }
   }
 
-  @readings.samples.filter(reading => reading.steel > limit)
-    + @forecast.samples.filter(point => point.steel > limit and not @overrules(point))
+  @readings.samples.filter(reading => fahrenheit(reading.steel) > limit)
+    + @forecast.samples.filter(point => fahrenheit(point.steel) > limit and not @overrules(point))
 }
 
 // Returns the forecast points for now or earlier that no reading has overruled.
@@ -199,7 +203,7 @@ fn Section.overrules(self, point: Sample) -> Bool {
 
 // Returns the temperature that the steel has to keep its margin from. That's the dew point, or
 // where that's below 0 C, the frost point, which is the higher of the two.
-pub fn Sample.condensation_point(self) -> Celsius {
+pub fn Sample.condensation_point(self) -> CondensationPoint {
   require -100 <= @air <= 150 and 0 < @humidity <= 100
   claim result >= @dew_point() and if @dew_point() < 0 { result >= @frost_point() }
   claim result == @dew_point() or (@dew_point() < 0 and result == @frost_point())

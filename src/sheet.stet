@@ -1,7 +1,9 @@
 // Compiles the text of a data sheet into rules. README.md describes the format.
 
 import ./rules { Limits, Margin, Row, Rules, Wait, may_follow, waits_longer }
-import ./units { Celsius, Humidity, Percent, Temperature }
+import ./units {
+  Celsius, Humidity, Percent, SheetTemperature, Temperature, fahrenheit, fahrenheit_difference,
+}
 
 pub table SheetFault | message: Str {
   unknown_line       | "expected a setting, or a row such as `at 20 C: 8 h to 3 d`"
@@ -75,7 +77,7 @@ export fn compile(sheet: [u8]) -> Rules fails BadSheet {
 type Entry =
   | nothing
   | product(Text)
-  | min_curing(Temperature)
+  | min_curing(SheetTemperature)
   | max_humidity(Humidity)
   | dew_margin(Margin)
   | row(Row)
@@ -91,7 +93,7 @@ type NumberedRow { row: Row, line: Int }
 // What the lines so far have said.
 type Draft {
   product: Text? = none,
-  min_curing: Temperature? = none,
+  min_curing: SheetTemperature? = none,
   max_humidity: Humidity? = none,
   dew_margin: Margin? = none,
   rows: List<NumberedRow> = [],
@@ -234,14 +236,15 @@ fn read_product(text: Str) -> Text {
   text
 }
 
-fn read_temperature(text: Str) -> Temperature {
+fn read_temperature(text: Str) -> SheetTemperature {
   degrees = parse_celsius(text) else fail SheetFault.bad_temperature
-  Temperature.of(degrees) else fail SheetFault.bad_temperature
+  fahrenheit(Temperature.of(degrees) else fail SheetFault.bad_temperature)
 }
 
 fn read_margin(text: Str) -> Margin {
   degrees = parse_celsius(text) else fail SheetFault.bad_margin
-  Margin.of(degrees) else fail SheetFault.bad_margin
+  if not 0 < degrees <= 150 { fail SheetFault.bad_margin }
+  fahrenheit_difference(degrees)
 }
 
 fn read_humidity(text: Str) -> Humidity {

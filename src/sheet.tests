@@ -10,14 +10,14 @@ const settings = """
 // These begin at line 5.
 fn with_lines(lines: Str) -> Rules { compile("{settings}\n{lines}") }
 
-test "the example sheet compiles" {
+test "the example sheet compiles, with its temperatures kept in Fahrenheit" {
   rules = compile(primer_sheet)
   expect rules.product_name() == "Meadowlark 400 epoxy primer"
-  expect rules.limits == Limits { min_curing: 5, max_humidity: 85, dew_margin: 3 }
+  expect rules.limits == Limits { min_curing: 41, max_humidity: 85, dew_margin: 5.4 }
   expect rules.rows.size == 8
-  expect rules.rows[0] == Row { steel: 5, min_wait: 2160, max_wait: 30_240 }
-  expect rules.rows[6] == Row { steel: 40, min_wait: 210, max_wait: 2160 }
-  expect rules.rows[7] == Row { steel: 55, min_wait: 90, max_wait: 960 }
+  expect rules.rows[0] == Row { steel: 41, min_wait: 2160, max_wait: 30_240 }
+  expect rules.rows[6] == Row { steel: 104, min_wait: 210, max_wait: 2160 }
+  expect rules.rows[7] == Row { steel: 131, min_wait: 90, max_wait: 960 }
 }
 
 const primer_sheet: [u8] = embed "../examples/primer.sheet"
@@ -27,8 +27,8 @@ test "order, case, spacing, CR LF and a byte order mark make no difference" {
   rules = compile(concat([byte_order_mark, loose]))
   expect rules.product_name() == "Primer #4"
   expect rules.rows == [
-    Row { steel: -5, min_wait: 2880, max_wait: none },
-    Row { steel: 20.5, min_wait: 480, max_wait: 4320 },
+    Row { steel: 23, min_wait: 2880, max_wait: none },
+    Row { steel: 68.9, min_wait: 480, max_wait: 4320 },
   ]
 }
 
@@ -143,10 +143,11 @@ test "whichever way a line is ended, the sheet means the same or is refused at t
   expect rules.limits == usual.limits and rules.rows == usual.rows
 }
 
-test "any row that's written down is read back" (row: Row) {
+test "any row that's written down is read back" (waits: Row, steel: Temperature) {
+  row = Row { ..waits, steel: fahrenheit(steel) }
   longest = if row.max_wait is some(wait) { "{wait} min" } else { "unlimited" }
   ending = if row.dry_in is some(time) { ", dry in {time} min" } else { "" }
-  text = "at {row.steel} C: {row.min_wait} min to {longest}{ending}"
+  text = "at {steel} C: {row.min_wait} min to {longest}{ending}"
   if row.max_wait is some(wait) and wait <= row.min_wait {
     expect with_lines(text) fails BadSheet { line: 5, fault: :max_not_after_min }
   } else if row.dry_in is some(time) and time > row.min_wait {
@@ -188,6 +189,7 @@ fn tenths_text(tenths: Int) -> Text {
   "{if tenths < 0 { "-" } else { "" }}{tenths.abs() / 10}.{tenths.abs() % 10}"
 }
 
+// Takes tenths, and returns the temperatures in hundredths of a degree Fahrenheit.
 fn limits_of(min_curing: Int, max_humidity: Int, dew_margin: Int) -> (Int, Int, Int) {
   limits = compile("""
     minimum curing temperature: {tenths_text(min_curing)} C
@@ -203,19 +205,19 @@ fn limits_of(min_curing: Int, max_humidity: Int, dew_margin: Int) -> (Int, Int, 
 test "every value of each limit is read back, and those past its ends are refused" {
   for tenths in -1100..=1600 {
     if -1000 <= tenths <= 1500 {
-      expect limits_of(tenths, 850, 30) == (tenths, 850, 30)
+      expect limits_of(tenths, 850, 30) == (3200 + 18 * tenths, 850, 540)
     } else {
       expect limits_of(tenths, 850, 30) fails BadSheet { line: 1, fault: :bad_temperature }
     }
 
     if 1 <= tenths <= 1000 {
-      expect limits_of(50, tenths, 30) == (50, tenths, 30)
+      expect limits_of(50, tenths, 30) == (4100, tenths, 540)
     } else {
       expect limits_of(50, tenths, 30) fails BadSheet { line: 2, fault: :bad_humidity }
     }
 
     if 1 <= tenths <= 1500 {
-      expect limits_of(50, 850, tenths) == (50, 850, tenths)
+      expect limits_of(50, 850, tenths) == (4100, 850, 18 * tenths)
     } else {
       expect limits_of(50, 850, tenths) fails BadSheet { line: 3, fault: :bad_margin }
     }
@@ -258,7 +260,7 @@ fn written_rows(hottest: Colder, others: [Colder], drying_unit: TimeUnit?) -> Li
     }
 
     row = Row {
-      steel: Temperature.of(Celsius.units(tenths)) else panic("that's in range"),
+      steel: fahrenheit(Celsius.units(tenths)),
       min_wait,
       max_wait: slack.map(minutes => Wait.of(min_wait + minutes) else panic("that's in range")),
       dry_in: if drying_unit is none { none } else { Wait.of(dry_in) },
@@ -273,19 +275,29 @@ fn written_rows(hottest: Colder, others: [Colder], drying_unit: TimeUnit?) -> Li
   rows
 }
 
+type CelsiusMargin = Temperature where it > 0
+
 test "a whole sheet is read back, whatever its units and the order of its lines" (
-  limits: Limits,
+  min_curing: Temperature,
+  max_humidity: Humidity,
+  margin: CelsiusMargin,
   hottest: Colder,
   others: [Colder],
   drying_unit: TimeUnit?,
   seed: Int,
 ) {
+  limits = Limits {
+    min_curing: fahrenheit(min_curing),
+    max_humidity,
+    dew_margin: fahrenheit_difference(margin),
+  }
+
   rows = written_rows(hottest, others, drying_unit)
   var lines = rows.map(((_, line)) => line) + [
     "product: Primer: grey",
-    "minimum curing temperature: {limits.min_curing} C",
-    "maximum humidity: {limits.max_humidity} %",
-    "dew point margin: {limits.dew_margin} C",
+    "minimum curing temperature: {min_curing} C",
+    "maximum humidity: {max_humidity} %",
+    "dew point margin: {margin} C",
     "# at 150 C: 1 min to 2 min",
     "",
   ]

@@ -1,11 +1,17 @@
 import ./rules { Conditions, Limits, Row }
-import ./units { Temperature }
+import ./units { Temperature, fahrenheit, fahrenheit_difference }
 
 // It may go on at 5 C, but only dries from 10 C.
 fn paint(dry_at_20: rules.Wait = 10) -> Rules {
-  Rules("Topcoat", Limits { min_curing: 5, max_humidity: 80, dew_margin: 3 }, [
-    Row { steel: 10, min_wait: 60, max_wait: none, dry_in: 40 },
-    Row { steel: 20, min_wait: 60, max_wait: none, dry_in: dry_at_20 },
+  limits = Limits {
+    min_curing: fahrenheit(5),
+    max_humidity: 80,
+    dew_margin: fahrenheit_difference(3),
+  }
+
+  Rules("Topcoat", limits, [
+    Row { steel: fahrenheit(10), min_wait: 60, max_wait: none, dry_in: 40 },
+    Row { steel: fahrenheit(20), min_wait: 60, max_wait: none, dry_in: dry_at_20 },
   ])
 }
 

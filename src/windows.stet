@@ -3,7 +3,7 @@
 import ./rules { Limits, Rules }
 import ./section { Sample, Section }
 import ./timeline { Stretch }
-import ./units { Minute, Time, end_of_time }
+import ./units { Minute, Time, end_of_time, in_fahrenheit }
 
 // A coat may go on in any minute from `start` up to, but not including, `end`.
 pub data Window { start: Minute, end: Minute }
@@ -29,16 +29,20 @@ pub spec fn is_fit_at(rules: Rules, stretches: [Stretch], minute: Int) -> Bool {
 
 pub spec fn is_within(limits: Limits, stretch: Stretch) -> Bool {
   stretch.exposure is :known(known)
-    and known.coldest_steel >= limits.min_curing
+    and in_fahrenheit(known.coldest_steel) >= limits.min_curing
     and known.highest_humidity <= limits.max_humidity
-    and known.coldest_steel >= known.highest_condensation_point + limits.dew_margin
+    and in_fahrenheit(known.coldest_steel)
+      >= in_fahrenheit(known.highest_condensation_point) + limits.dew_margin
 }
 
 pub spec fn suits(limits: Limits, sample: Sample) -> Bool {
-  sample.steel >= limits.min_curing
+  steel = in_fahrenheit(sample.steel)
+  steel >= limits.min_curing
     and sample.humidity <= limits.max_humidity
-    and sample.steel >= sample.dew_point() + limits.dew_margin
-    and if sample.dew_point() < 0 { sample.steel >= sample.frost_point() + limits.dew_margin }
+    and steel >= in_fahrenheit(sample.dew_point()) + limits.dew_margin
+    and if sample.dew_point() < 0 {
+      steel >= in_fahrenheit(sample.frost_point()) + limits.dew_margin
+    }
 }
 
 // Returns the fit weather from `from` up to `until`, in order. No two windows touch.
