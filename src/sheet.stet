@@ -2,16 +2,16 @@
 
 import ./rules { Limits, Margin, Row, Rules, Wait, may_follow, waits_longer }
 import ./units {
-  Celsius, Humidity, Percent, SheetTemperature, Temperature, fahrenheit, fahrenheit_difference,
+  Celsius, Fahrenheit, Humidity, Percent, SheetTemperature, fahrenheit, fahrenheit_difference,
 }
 
 pub table SheetFault | message: Str {
   unknown_line       | "expected a setting, or a row such as `at 20 C: 8 h to 3 d`"
   not_utf8           | "the text isn't UTF-8"
   bad_product        | "the product's name is blank"
-  bad_temperature    | "expected a temperature from -100 C to 150 C, to a tenth of a degree"
+  bad_temperature    | "expected a temperature from -100 C to 150 C or -148 F to 302 F, to a tenth of a degree"
   bad_humidity       | "expected a humidity from 0.1 % to 100 %, to a tenth of a percent"
-  bad_margin         | "expected a margin from 0.1 C to 150 C, to a tenth of a degree"
+  bad_margin         | "expected a margin from 0.1 C to 150 C or 0.1 F to 270 F, to a tenth of a degree"
   bad_waits          | "expected two waits, such as `8 h to 3 d` or `8 h to unlimited`"
   bad_wait           | "expected a wait in min, h or d, of whole minutes from 1 min to 100 years"
   max_not_after_min  | "the maximum wait has to be longer than the minimum"
@@ -237,14 +237,13 @@ fn read_product(text: Str) -> Text {
 }
 
 fn read_temperature(text: Str) -> SheetTemperature {
-  degrees = parse_celsius(text) else fail SheetFault.bad_temperature
-  fahrenheit(Temperature.of(degrees) else fail SheetFault.bad_temperature)
+  degrees = parse_degrees(text) else fail SheetFault.bad_temperature
+  degrees.as_temperature() else fail SheetFault.bad_temperature
 }
 
 fn read_margin(text: Str) -> Margin {
-  degrees = parse_celsius(text) else fail SheetFault.bad_margin
-  if not 0 < degrees <= 150 { fail SheetFault.bad_margin }
-  fahrenheit_difference(degrees)
+  degrees = parse_degrees(text) else fail SheetFault.bad_margin
+  degrees.as_margin() else fail SheetFault.bad_margin
 }
 
 fn read_humidity(text: Str) -> Humidity {
@@ -255,10 +254,43 @@ fn read_humidity(text: Str) -> Humidity {
 
 fn read_wait(text: Str) -> Wait { parse_wait(text) else fail SheetFault.bad_wait }
 
+table Scale  | letter: Str {
+  celsius    | "c"
+  fahrenheit | "f"
+}
+
+type Tenths = Decimal(1)
+
+// A temperature or a margin, as it's written.
+data Degrees { number: Tenths, scale: Scale }
+
 // The unit is required, so that a sheet in Fahrenheit can't be taken for one in Celsius.
-fn parse_celsius(text: Str) -> Celsius? {
+fn parse_degrees(text: Str) -> Degrees? {
   lowered = text.lower_ascii()
-  Celsius.read(try (number_before("°c", lowered) else number_before("c", lowered)))
+  for scale in Scale.all {
+    number = lowered.trim().strip_suffix(scale.letter) else continue
+    return Degrees { number: try Tenths.read(number.trim_suffix("°").trim()), scale }
+  }
+
+  none
+}
+
+fn Degrees.as_temperature(self) -> SheetTemperature? {
+  tenths = @number.units
+  match @scale {
+    :celsius if -100 <= @number <= 150 => fahrenheit(Celsius.units(tenths))
+    :fahrenheit if -148 <= @number <= 302 => Fahrenheit.units(10 * tenths)
+    else => none
+  }
+}
+
+fn Degrees.as_margin(self) -> Margin? {
+  tenths = @number.units
+  match @scale {
+    :celsius if 0 < @number <= 150 => fahrenheit_difference(Celsius.units(tenths))
+    :fahrenheit if 0 < @number <= 270 => Fahrenheit.units(10 * tenths)
+    else => none
+  }
 }
 
 table TimeUnit | minutes: Int {

@@ -1,4 +1,5 @@
 import random
+import ./units { Temperature }
 
 const settings = """
   product: Primer #4
@@ -46,7 +47,14 @@ test fault_on_line_6 {
   "at 20 C 8 h to 3 d"                    => some(:unknown_line)
   "maximum humdity: 50 %"                 => some(:unknown_line)
   "product:"                              => some(:bad_product)
-  "at 68 F: 8 h to 3 d"                   => some(:bad_temperature)
+  "at 68 F: 8 h to 3 d"                   => none
+  "at 293 K: 8 h to 3 d"                  => some(:bad_temperature)
+  "at 68.25 F: 8 h to 3 d"                => some(:bad_temperature)
+  "at 302.1 F: 8 h to 3 d"                => some(:bad_temperature)
+  "at -148.1 F: 8 h to 3 d"               => some(:bad_temperature)
+  "at 922337203685477580 F: 8 h to 3 d"   => some(:bad_temperature)
+  "at 68 CF: 8 h to 3 d"                  => some(:bad_temperature)
+  "at 68°: 8 h to 3 d"                    => some(:bad_temperature)
   "at 20: 8 h to 3 d"                     => some(:bad_temperature)
   "at 20.25 C: 8 h to 3 d"                => some(:bad_temperature)
   "at 150.1 C: 8 h to 3 d"                => some(:bad_temperature)
@@ -54,7 +62,9 @@ test fault_on_line_6 {
   "maximum humidity: 100.1 %"             => some(:bad_humidity)
   "maximum humidity: 85"                  => some(:bad_humidity)
   "maximum humidity: 85.05 %"             => some(:bad_humidity)
-  "dew point margin: 5 F"                 => some(:bad_margin)
+  "dew point margin: 5"                   => some(:bad_margin)
+  "dew point margin: 5.45 F"              => some(:bad_margin)
+  "dew point margin: 5 F"                 => some(:repeated)
   "dew point margin: 0 C"                 => some(:bad_margin)
   "at 20 C: 8 h"                          => some(:bad_waits)
   "at 20 C: 8 to 30 h"                    => some(:bad_wait)
@@ -68,6 +78,10 @@ test fault_on_line_6 {
   "at 20 C: 8 h to 9999999999999999 d"    => some(:bad_wait)
   "at 20 C: 8 h to 480 min"               => some(:max_not_after_min)
   "at 10.0 C: 10 h to 10 d"               => some(:repeated)
+  "at 50 F: 10 h to 10 d"                 => some(:repeated)
+  "at 50.1 F: 10 h to 10 d"               => none
+  "at 50.1 F: 11 h to 10 d"               => some(:slower_when_warmer)
+  "at 49.9 F: 11 h to 10 d"               => none
   "product: Other"                        => some(:repeated)
   "minimum curing temperature: 5 C"       => some(:repeated)
   "at 20 C: 11 h to 3 d"                  => some(:slower_when_warmer)
@@ -222,6 +236,63 @@ test "every value of each limit is read back, and those past its ends are refuse
       expect limits_of(50, 850, tenths) fails BadSheet { line: 3, fault: :bad_margin }
     }
   }
+}
+
+fn fahrenheit_limits(min_curing: Int, dew_margin: Int) -> Limits {
+  compile("""
+    minimum curing temperature: {tenths_text(min_curing)} F
+    dew point margin: {tenths_text(dew_margin)} F
+    maximum humidity: 85 %
+    product: Primer
+    at 68 F: 8 h to 3 d
+    """).limits
+}
+
+test "every value in Fahrenheit is read back, and those past the ends are refused" {
+  for tenths in -1600..=3100 {
+    row = "at {tenths_text(tenths)} F: 8 h to 3 d"
+    if -1480 <= tenths <= 3020 {
+      expect fahrenheit_limits(tenths, 50).min_curing.units == 10 * tenths
+      expect with_lines(row).rows[0].steel.units == 10 * tenths
+    } else {
+      expect fahrenheit_limits(tenths, 50) fails BadSheet { line: 1, fault: :bad_temperature }
+      expect with_lines(row) fails BadSheet { line: 5, fault: :bad_temperature }
+    }
+
+    if 1 <= tenths <= 2700 {
+      expect fahrenheit_limits(350, tenths).dew_margin.units == 10 * tenths
+    } else {
+      expect fahrenheit_limits(350, tenths) fails BadSheet { line: 2, fault: :bad_margin }
+    }
+  }
+}
+
+// Each half of a degree Celsius is 0.9 F.
+test "each temperature and margin that both units can give is read the same in either" {
+  for halves in -200..=300 {
+    celsius = "{tenths_text(5 * halves)} C"
+    expect read_temperature("{tenths_text(320 + 9 * halves)} F") == read_temperature(celsius)
+    if halves > 0 {
+      expect read_margin("{tenths_text(9 * halves)} F") == read_margin(celsius)
+    }
+  }
+}
+
+test "both units have the same freedom of spaces and case" {
+  (number, letter) = each(("20", "C"), ("20.0", "c"), ("68", "F"), ("68.0", "f"))
+  expect read_temperature(" {number}{each("", " ", " \t ", "°", " °")}{letter} ") == 68
+  expect read_temperature("{number}{each("° ", "°°", " deg ")}{letter}") fails :bad_temperature
+}
+
+test "rows that are less than a tenth of a degree Celsius apart are kept, in order" {
+  rules = with_lines("""
+    at 60.1 F: 1 h to 1 d
+    at 15.5 C: 4 h to 4 d
+    at 15.6 C: 2 h to 2 d
+    at 60 F: 3 h to 3 d
+    """)
+
+  expect rules.rows.map(row => row.min_wait / 60) == [4, 3, 2, 1]
 }
 
 type Step = Int where 0 <= it <= 500
