@@ -7,88 +7,135 @@ import ../src/section { Sample, Section, Series }
 import ../src/sheet
 import ../src/units { Celsius, Percent }
 
-data Row { steel: Celsius, min_wait: Int, max_wait: Int?, dry_in: Int? = none }
-data Paint { min_curing: Celsius, max_humidity: Percent, margin: Celsius, rows: List<Row> }
+type Tenths = Decimal(1)
+
+// A temperature or a margin, as a sheet gives it.
+type Degrees = c(Celsius) | f(Tenths)
+
+fn Degrees.text(self) -> Text {
+  match self {
+    :c(number) => "{number} C"
+    :f(number) => "{number} F"
+  }
+}
+
+// The model works in ninths of a degree Celsius, of which a degree Fahrenheit is five.
+fn ninths(degrees: Celsius) -> Tenths { Tenths.units(degrees.units) * 9 }
+
+fn Degrees.level(self) -> Tenths {
+  match self {
+    :c(number) => ninths(number)
+    :f(number) => (number - 32) * 5
+  }
+}
+
+fn Degrees.difference(self) -> Tenths {
+  match self {
+    :c(number) => ninths(number)
+    :f(number) => number * 5
+  }
+}
+
+data Row { steel: Degrees, min_wait: Int, max_wait: Int?, dry_in: Int? = none }
+data Paint { min_curing: Degrees, max_humidity: Percent, margin: Degrees, rows: List<Row> }
 
 fn Paint.sheet_text(self) -> Text {
   rows = @rows.map(row => {
     longest = if row.max_wait is some(wait) { "{wait} min" } else { "unlimited" }
     ending = if row.dry_in is some(time) { ", dry in {time} min" } else { "" }
-    "at {row.steel} C: {row.min_wait} min to {longest}{ending}"
+    "at {row.steel.text()}: {row.min_wait} min to {longest}{ending}"
   })
 
   """
     product: Quick paint
-    minimum curing temperature: {@min_curing} C
+    minimum curing temperature: {@min_curing.text()}
     maximum humidity: {@max_humidity} %
-    dew point margin: {@margin} C
+    dew point margin: {@margin.text()}
     {rows.join("\n")}
     """
 }
 
 // The shortest minimum wait that the sheet promises for this steel. It's none if it doesn't cure.
 fn Paint.min_wait(self, steel: Celsius) -> Int? {
-  if steel < @min_curing { return none }
-  @rows.filter(row => row.steel <= steel).map(row => row.min_wait).min()
+  if ninths(steel) < @min_curing.level() { return none }
+  @rows.filter(row => row.steel.level() <= ninths(steel)).map(row => row.min_wait).min()
 }
 
 // The shortest drying time that the sheet promises for this steel. It's none if it doesn't dry.
 fn Paint.drying_time(self, steel: Celsius) -> Int? {
-  @rows.filter(row => row.steel <= steel).map(row => row.dry_in else row.min_wait).min()
+  @rows
+    .filter(row => row.steel.level() <= ninths(steel))
+    .map(row => row.dry_in else row.min_wait)
+    .min()
 }
 
 // The longest maximum wait that the sheet promises for this steel, halved for each 10 C or part of
 // 10 C past the end of the sheet. It's none if that's unlimited.
-fn Paint.max_wait(self, steel: Celsius) -> Int? {
-  rows = @rows.filter(row => row.steel >= min(steel, @hottest()))
+fn Paint.max_wait(self, steel: Tenths) -> Int? {
+  rows = @rows.filter(row => row.steel.level() >= min(steel, @hottest()))
   if rows.any(row => row.max_wait is none) { return none }
   var wait = try rows.filter_map(row => row.max_wait).max(), over = steel - @hottest()
   while over > 0 and wait > 1 {
     wait /= 2
-    over -= 10
+    over -= ninths(10)
   }
 
   wait
 }
 
-fn Paint.hottest(self) -> Celsius { @rows.map(row => row.steel).max() else panic("it has a row") }
+fn Paint.hottest(self) -> Tenths {
+  @rows.map(row => row.steel.level()).max() else panic("it has a row")
+}
 
 const quick_paint = Paint {
-  min_curing: 5,
+  min_curing: :c(5),
   max_humidity: 85,
-  margin: 3,
+  margin: :c(3),
   rows: [
-    Row { steel: 0, min_wait: 12, max_wait: 120 },
-    Row { steel: 15, min_wait: 5, max_wait: 60 },
-    Row { steel: 25, min_wait: 3, max_wait: 24 },
+    Row { steel: :c(0), min_wait: 12, max_wait: 120 },
+    Row { steel: :c(15), min_wait: 5, max_wait: 60 },
+    Row { steel: :c(25), min_wait: 3, max_wait: 24 },
   ],
 }
 
 // Its minimum curing temperature is below its coldest row, which is unlimited, and the library has
 // to round two of its waits.
 const awkward_paint = Paint {
-  min_curing: -5,
+  min_curing: :c(-5),
   max_humidity: 60,
-  margin: 0.1,
+  margin: :c(0.1),
   rows: [
-    Row { steel: 5, min_wait: 37, max_wait: none },
-    Row { steel: 15.1, min_wait: 12, max_wait: 41 },
+    Row { steel: :c(5), min_wait: 37, max_wait: none },
+    Row { steel: :c(15.1), min_wait: 12, max_wait: 41 },
   ],
 }
 
 const lasting_paint = Paint {
-  min_curing: 15,
+  min_curing: :c(15),
   max_humidity: 100,
-  margin: 8.3,
-  rows: [Row { steel: 4.9, min_wait: 5, max_wait: none }],
+  margin: :c(8.3),
+  rows: [Row { steel: :c(4.9), min_wait: 5, max_wait: none }],
 }
 
 // It may go on steel that's cold enough for frost.
 const winter_paint = Paint {
-  min_curing: -5,
+  min_curing: :c(-5),
   max_humidity: 85,
-  margin: 0.1,
-  rows: [Row { steel: -5, min_wait: 3, max_wait: 120 }],
+  margin: :c(0.1),
+  rows: [Row { steel: :c(-5), min_wait: 3, max_wait: 120 }],
+}
+
+// Each of its temperatures is a little off a tenth of a degree Celsius that the weather has. The
+// hottest row is just under 25 C, so steel at 35 C is two steps over it.
+const fahrenheit_paint = Paint {
+  min_curing: :f(40.9),
+  max_humidity: 85,
+  margin: :f(5.5),
+  rows: [
+    Row { steel: :f(40.8), min_wait: 12, max_wait: 120 },
+    Row { steel: :f(59.1), min_wait: 5, max_wait: 60 },
+    Row { steel: :f(76.9), min_wait: 3, max_wait: 40 },
+  ],
 }
 
 // Each wait is counted in these parts, which is exact for all the waits here, halved or not.
@@ -130,12 +177,27 @@ table Air | degrees: Celsius | humidity: Percent | dew: Celsius | frost: Celsius
 }
 
 type Choice = Int where 0 <= it <= 4
-data RowChoice { steel: Steel, min_wait: Choice, max_wait: Choice }
+
+// A sheet gives a number in Celsius, or as the tenth of a degree Fahrenheit on either side of it.
+type Writing = celsius | fahrenheit_below | fahrenheit_above
+
+// `zero` is what 0 C comes to, which is 32 for a temperature and 0 for a margin.
+fn Writing.of(self, degrees: Celsius, zero: Tenths) -> Degrees {
+  match self {
+    :celsius => :c(degrees)
+    :fahrenheit_below => :f(zero + Tenths.units((9 * degrees.units).floor_div(5)))
+    :fahrenheit_above => :f(zero + Tenths.units((9 * degrees.units).ceil_div(5)))
+  }
+}
+
+data RowChoice { steel: Steel, writing: Writing, min_wait: Choice, max_wait: Choice }
 
 data PaintChoice {
   min_curing: Steel,
+  min_curing_writing: Writing,
   max_humidity: Choice,
   margin: Choice,
+  margin_writing: Writing,
   first_row: RowChoice,
   more_rows: List<RowChoice>,
 }
@@ -148,15 +210,19 @@ fn paint_of(choice: PaintChoice) -> Paint {
   max_waits: [Int?; 5] = [none, 120, 60, 41, 40]
 
   chosen = [choice.first_row] + choice.more_rows.first_items(4)
-  steels = Steel.all.filter(steel => chosen.any(row => row.steel == steel))
+  steels = Steel.all.filter_map(
+    steel => chosen
+      .first_where(row => row.steel == steel)
+      .map(row => row.writing.of(steel.degrees, 32))
+  )
   shortest = chosen.map(row => row.min_wait).sorted()
   longest = chosen.map(row => row.max_wait).sorted()
   Paint {
-    min_curing: choice.min_curing.degrees,
+    min_curing: choice.min_curing_writing.of(choice.min_curing.degrees, 32),
     max_humidity: humidities[choice.max_humidity],
-    margin: margins[choice.margin],
+    margin: choice.margin_writing.of(margins[choice.margin], 0),
     rows: List.filled_by(steels.size, i => Row {
-      steel: steels[i].degrees,
+      steel: steels[i],
       min_wait: min_waits[shortest[i]],
       max_wait: max_waits[longest[i]],
     }),
@@ -221,14 +287,14 @@ fn World.record_at(self, minute: Int) -> Point? {
 }
 
 // A gap is as hot as the hottest row, the records at its ends, or a point inside that still counts.
-fn World.gap_steel(self, minute: Int) -> Celsius {
+fn World.gap_steel(self, minute: Int) -> Tenths {
   usable = @readings + @forecast.filter(point => point.at > @now)
   start = usable.last_where(point => point.at <= minute)?.at else Int.min_value()
   end = usable.first_where(point => point.at > minute)?.at else Int.max_value()
   standing = @forecast.filter(point => @readings.all(reading => reading.at < point.at))
   var steel = @paint.hottest()
   for record in @readings + standing {
-    if start <= record.at <= end { steel = max(steel, record.steel.degrees) }
+    if start <= record.at <= end { steel = max(steel, ninths(record.steel.degrees)) }
   }
 
   steel
@@ -236,10 +302,10 @@ fn World.gap_steel(self, minute: Int) -> Celsius {
 
 fn Paint.is_fit(self, points: [Point]) -> Bool {
   points.map(point => point.steel).all(steel => points.map(point => point.air).all(air => {
-    steel.degrees >= @min_curing
+    ninths(steel.degrees) >= @min_curing.level()
       and air.humidity <= @max_humidity
-      and steel.degrees >= air.dew + @margin
-      and steel.degrees >= (air.frost else air.dew) + @margin
+      and ninths(steel.degrees - air.dew) >= @margin.difference()
+      and ninths(steel.degrees - (air.frost else air.dew)) >= @margin.difference()
   }))
 }
 
@@ -301,7 +367,7 @@ fn World.expect_agreement(self) {
   for minute in @coated_at..max(@coated_at, max(@now, last_sample else @now)) + longest_wait + 1 {
     known = @around(minute)
     steels = (known else []).map(point => point.steel.degrees)
-    warmest = steels.max() else @gap_steel(minute)
+    warmest = steels.map(ninths).max() else @gap_steel(minute)
     aged.add_minute(@paint.max_wait(warmest))
     if aged.is_overrun() and latest is none { latest = minute }
 
@@ -315,7 +381,7 @@ fn World.expect_agreement(self) {
     } else {
       if minute < @now { gap_minutes += 1 }
       if latest is none and @record_at(minute) is some(point) {
-        if point.steel.degrees > @paint.hottest() { hot_minutes += 1 }
+        if ninths(point.steel.degrees) > @paint.hottest() { hot_minutes += 1 }
       }
     }
 
@@ -360,7 +426,7 @@ test "a plan agrees with the model for any sheet" (
 }
 
 test "a plan agrees with the model for every change of weather" {
-  paint = each(quick_paint, awkward_paint, lasting_paint, winter_paint)
+  paint = each(quick_paint, awkward_paint, lasting_paint, winter_paint, fahrenheit_paint)
   for first in Steel.all {
     for second in Steel.all {
       for air in Air.all {
@@ -380,7 +446,7 @@ test "a plan agrees with the model for every change of weather" {
 fn World.expect_no_help_from_losing(self, lost: [Point], guessed: Plan) {
   informed = @planned()
   if guessed.earliest is some(late) { expect informed.earliest is some(early) and early <= late }
-  if lost.any(point => point.steel.degrees > @paint.hottest()) { return }
+  if lost.any(point => ninths(point.steel.degrees) > @paint.hottest()) { return }
 
   expect minutes_of(guessed).all(minute => minutes_of(informed).has(minute))
   if informed.latest is some(late) { expect guessed.latest is some(early) and early <= late }
@@ -495,13 +561,13 @@ fn World.expect_job_agreement(self, new_paint: Paint, length: Int) -> Job {
 
 // It minds damp that the quick paint doesn't, and may go on steel that's too cold for it to dry.
 const fussy_topcoat = Paint {
-  min_curing: 5,
+  min_curing: :c(5),
   max_humidity: 60,
-  margin: 3.1,
+  margin: :c(3.1),
   rows: [
-    Row { steel: 15, min_wait: 40, max_wait: none, dry_in: 37 },
-    Row { steel: 15.1, min_wait: 12, max_wait: none, dry_in: 7 },
-    Row { steel: 25, min_wait: 12, max_wait: none, dry_in: 2 },
+    Row { steel: :c(15), min_wait: 40, max_wait: none, dry_in: 37 },
+    Row { steel: :c(15.1), min_wait: 12, max_wait: none, dry_in: 7 },
+    Row { steel: :c(25), min_wait: 12, max_wait: none, dry_in: 2 },
   ],
 }
 
@@ -565,7 +631,7 @@ test "a job agrees with the model in weather that's mostly fit, and a hole never
 
     from = full.now + rng.below(40)
     lost = full.forecast.filter(point => from <= point.at < from + forecast_spacing)
-    if lost.any(point => point.steel.degrees > paint.hottest()) { continue }
+    if lost.any(point => ninths(point.steel.degrees) > paint.hottest()) { continue }
 
     patchy = World { ..full, forecast: full.forecast.filter(point => not lost.has(point)) }
     expect starts_of(patchy.planned_job(new_paint, length)).all(at => starts_of(found).has(at))
