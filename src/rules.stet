@@ -284,7 +284,7 @@ pub proof fn coldest_row_ages_slowest(rules: Rules, exposure: Exposure) {
   }
 }
 
-proof fn rows_are_ordered(rows: [Row]) {
+pub proof fn rows_are_ordered(rows: [Row]) {
   require every at in 1..rows.size { may_follow(rows[at - 1], rows[at]) }
   claim every j in 0..rows.size {
     every i in 0..j { may_follow(rows[i], rows[j]) }

@@ -1,8 +1,9 @@
 // Compiles the text of a data sheet into rules. README.md describes the format.
 
-import ./rules { Limits, Margin, Row, Rules, Wait, may_follow, waits_longer }
+import ./rules { Limits, Margin, Row, Rules, Wait, may_follow, rows_are_ordered, waits_longer }
 import ./units {
   Celsius, Fahrenheit, Humidity, Percent, SheetTemperature, fahrenheit, fahrenheit_difference,
+  in_fahrenheit,
 }
 
 pub table SheetFault | message: Str {
@@ -276,6 +277,10 @@ fn parse_degrees(text: Str) -> Degrees? {
 }
 
 fn Degrees.as_temperature(self) -> SheetTemperature? {
+  // Both units have the same range, and nothing is rounded.
+  claim (result is not none) == (-100 * 90 <= @ninetieths(zero: 32) <= 150 * 90)
+  claim if result is some(kept) { (kept - 32).units == 2 * @ninetieths(zero: 32) }
+
   tenths = @number.units
   match @scale {
     :celsius if -100 <= @number <= 150 => fahrenheit(Celsius.units(tenths))
@@ -285,6 +290,9 @@ fn Degrees.as_temperature(self) -> SheetTemperature? {
 }
 
 fn Degrees.as_margin(self) -> Margin? {
+  claim (result is not none) == (0 < @ninetieths(zero: 0) <= 150 * 90)
+  claim if result is some(kept) { kept.units == 2 * @ninetieths(zero: 0) }
+
   tenths = @number.units
   match @scale {
     :celsius if 0 < @number <= 150 => fahrenheit_difference(Celsius.units(tenths))
@@ -315,7 +323,85 @@ fn parse_wait(text: Str) -> Wait? {
 
 fn number_before(unit: Str, text: Str) -> Str? { (try text.trim().strip_suffix(unit)).trim() }
 
+// Temperatures are equal, or in order, just when those that they mean are, whatever their units.
+// One is refused only if any other way of writing it would be.
+pub proof fn units_make_no_difference(a: Degrees, b: Degrees) {
+  claim if a.ninetieths(zero: 32) == b.ninetieths(zero: 32) {
+    a.as_temperature() == b.as_temperature()
+  }
+
+  claim if a.ninetieths(zero: 0) == b.ninetieths(zero: 0) { a.as_margin() == b.as_margin() }
+  claim if a.as_temperature() is some(first) and b.as_temperature() is some(second) {
+    (first < second) == (a.ninetieths(zero: 32) < b.ninetieths(zero: 32))
+  }
+}
+
+// A number in Celsius is compared with the records just as if nothing had been converted. `steps`
+// are those of 10 C, or 18 F, by which the maximum wait is halved.
+pub proof fn celsius_keeps_its_meaning(written: Degrees, steel: Celsius, dew: Celsius, steps: Int) {
+  spec number = Celsius.units(written.number.units)
+
+  require written.scale is :celsius
+
+  claim if written.as_temperature() is some(kept) {
+    (in_fahrenheit(steel) >= kept) == (steel >= number)
+      and (in_fahrenheit(steel) > kept + Fahrenheit(18) * steps)
+        == (steel > number + Celsius(10) * steps)
+  }
+
+  claim if written.as_margin() is some(kept) {
+    (in_fahrenheit(steel) >= in_fahrenheit(dew) + kept) == (steel >= dew + number)
+  }
+}
+
+// A line's entry doesn't have its unit. So sheets that differ only in their units get the same
+// rules, and with them the same plans and jobs.
+pub proof fn same_entries_give_same_rules(a: [u8], b: [u8]) {
+  require entries_of(a) == entries_of(b)
+  claim if compile(a) returns ours and compile(b) returns theirs {
+    ours.product_name() == theirs.product_name()
+      and ours.limits == theirs.limits
+      and ours.rows == theirs.rows
+  }
+
+  if compile(a) returns ours and compile(b) returns theirs {
+    rows_are_ordered(ours.rows)
+    rows_are_ordered(theirs.rows)
+    only_one_order(ours.rows, theirs.rows)
+  }
+}
+
+proof fn only_one_order(ours: [Row], theirs: [Row]) {
+  require go_from_cold_to_hot(ours) and go_from_cold_to_hot(theirs)
+  require (every row in ours { theirs.has(row) }) and every row in theirs { ours.has(row) }
+  claim ours == theirs
+
+  if ours.size > 0 and theirs.size > 0 {
+    prove ours[ours.size - 1] == theirs[theirs.size - 1]
+    only_one_order(ours[..ours.size - 1], theirs[..theirs.size - 1])
+  }
+}
+
 // The rest of this file defines the terms of the claims above.
+
+// What it means, in ninetieths of a degree Celsius: 9 degrees Fahrenheit are 5 degrees Celsius.
+// `zero` is 0 C in Fahrenheit, which is 32 for a temperature and 0 for a margin.
+spec fn Degrees.ninetieths(self, zero: Tenths) -> Int {
+  match @scale {
+    :celsius => 9 * @number.units
+    :fahrenheit => 5 * (@number - zero).units
+  }
+}
+
+spec fn entries_of(sheet: [u8]) -> [Entry] {
+  (sheet.strip_prefix(byte_order_mark) else sheet).parts('\n').map(entry_of)
+}
+
+spec fn go_from_cold_to_hot(rows: [Row]) -> Bool {
+  every j in 0..rows.size {
+    every i in 0..j { rows[i].steel < rows[j].steel }
+  }
+}
 
 spec fn say_just(entries: [Entry], rules: Rules) -> Bool {
   (every entry in entries { is_kept(entry, rules) })
