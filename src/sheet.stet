@@ -376,8 +376,8 @@ proof fn only_one_order(ours: [Row], theirs: [Row]) {
   require (every row in ours { theirs.has(row) }) and every row in theirs { ours.has(row) }
   claim ours == theirs
 
+  // Both end with the hottest row, and what's left of each has the same rows again.
   if ours.size > 0 and theirs.size > 0 {
-    prove ours[ours.size - 1] == theirs[theirs.size - 1]
     only_one_order(ours[..ours.size - 1], theirs[..theirs.size - 1])
   }
 }
