@@ -170,6 +170,48 @@ expect 1 --job 180 dist/typo.sheet examples/primer.sheet $coat $now examples/sun
 dist/typo.sheet:10: this row has no drying time, though another row has
 END
 
+# Both sheets, put into Fahrenheit, give the same report from the same records in Celsius.
+in_fahrenheit() {
+  awk 'match($0, /[0-9]+ C/) { sub(/[0-9]+ C/, substr($0, RSTART) * 1.8 + (/margin/ ? 0 : 32) " °F") } 1' "$1"
+}
+
+in_fahrenheit examples/primer.sheet >dist/primer.sheet
+in_fahrenheit examples/topcoat.sheet >dist/topcoat.sheet
+grep -q '^at 131 °F: 90 min' dist/primer.sheet
+grep -q '^dew point margin: 5.4 °F' dist/topcoat.sheet
+sections="examples/sunny.csv examples/shaded.csv dist/hot.csv dist/chilly.csv"
+dist/next_coat --job 180 $job $now $sections >dist/celsius
+expect 0 --job 180 dist/topcoat.sheet dist/primer.sheet $coat $now $sections <dist/celsius
+
+sed 's/131 °F/302.1 °F/' dist/primer.sheet >dist/typo.sheet
+expect 1 dist/typo.sheet $coat $now examples/sunny.csv <<END
+dist/typo.sheet:15: expected a temperature from -100 C to 150 C or -148 F to 302 F, to a tenth of a degree
+END
+
+# The largest sheet has a row for each of the 6,501 temperatures that can be written, each a minute
+# quicker than the last. 60 C is the 4,161st. The count is in ninetieths of a degree Celsius.
+{
+  head -5 dist/primer.sheet
+  awk 'BEGIN { for (n = -9000; n <= 13500; n++) if (n % 9 == 0 || n % 5 == 0) {
+    printf "at %.1f %s: 1 h to %d min\n", n % 9 ? n / 50 + 32 : n / 90, n % 9 ? "F" : "C", 7000 - ++rows
+  } }'
+  echo "at 140 F: 1 h to 2 h"
+} >dist/typo.sheet
+expect 1 dist/typo.sheet $coat $now dist/hot.csv <<END
+dist/typo.sheet:6507: an earlier line gives this already
+END
+
+# Nine hours at 60 C use 540 of its 2,839 minutes, and the rest goes as the hottest row's 499 do.
+sed '$d' dist/typo.sheet >dist/largest.sheet
+expect 0 dist/largest.sheet $coat $now dist/hot.csv <<END
+Meadowlark 400 epoxy primer
+
+dist/hot.csv is 100% cured, and may be painted in these windows
+  window      2027-09-14T21:00 to 2027-09-15T00:00
+  ready at    2027-09-14T16:00
+  sand from   2027-09-15T06:44
+END
+
 # Says whether steady weather has a window, given the minimum curing temperature, the maximum
 # humidity, and STEEL,AIR,HUMIDITY. The margin is 3 C, and at 100% the dew point is the air's.
 # Air at -8.2 C and 100% has its frost point at -7.2 C.
