@@ -66,6 +66,17 @@ All four settings and at least one row are required, in any order. A row gives t
 maximum wait at a temperature of the steel, in `min`, `h` or `d`, and may not wait longer than a
 colder row.
 
+Each temperature, and the margin, may be in `C` or `F`, with or without `°`, so a sheet can be copied
+as it's printed. One sheet may mix the two, and rows are compared by the temperatures that they mean:
+
+    minimum curing temperature: 35 F
+    dew point margin: 5 F
+    at 60 F: 6 h to 30 h
+
+A temperature is from -100 C to 150 C, or -148 F to 302 F. A margin is from 0.1 C to 150 C, or 0.1 F
+to 270 F, and is a difference, so 9 F is 5 C. Both are to a tenth of a degree, and neither is rounded
+when it's converted. **Readings and forecasts are always in Celsius.**
+
 A row may end with the time until its paint is safe from the weather, written as a wait is:
 
     at 10 C: 8 h to 5 d, dry in 4 h
@@ -73,9 +84,9 @@ A row may end with the time until its paint is safe from the weather, written as
 That may not be longer than the row's minimum wait, or than a colder row's drying time. Either every
 row has one or none does. **On a sheet with none, each row's minimum wait is its drying time.**
 
-On steel that's hotter than the hottest row, that row's maximum wait is halved for each 10 C, or
-part of 10 C, over it, unless it's unlimited. Its minimum wait stays. **The halving is a rule of
-thumb, and a row from the paint's maker is better,** so ask for one as hot as your steel gets.
+On steel that's hotter than the hottest row, that row's maximum wait is halved for each 10 C
+(18 F), or part of that, over it, unless it's unlimited. Its minimum wait stays. **The halving is a
+rule of thumb, and a row from the paint's maker is better,** so ask for one as hot as your steel gets.
 
 Where the dew point is below 0 C, the margin is kept from the frost point, which is higher.
 
@@ -207,7 +218,7 @@ src/starts.stet and src/rules.stet.
   a refusal names has the fault that it gives.
 
 ### Sheets
-These take each line as the library reads it. The claims are on `compile` in src/sheet.stet.
+These take each line as the library reads it. The claims are in src/sheet.stet and src/units.stet.
 - The rules have every row and setting that a line gives, and no others. Their rows go from cold to
   hot, none waits longer than a colder one, and each maximum wait is longer than its minimum.
 - No drying time is longer than its row's minimum wait, or than a colder row's drying time. Either
@@ -216,12 +227,20 @@ These take each line as the library reads it. The claims are on `compile` in src
   twice, a row waits or dries for longer than a colder one, only some rows have a drying time, or
   something that's required is missing. The line that a refusal names has the fault that it gives.
 
+Given the number and the unit that were read for a temperature or a margin:
+- It's accepted just when it's in range, and it's converted with no rounding. So two are equal, or in
+  order, just when the temperatures that they mean are.
+- If two sheets say the same line for line, in whatever units, and both are accepted, they get the
+  same rules. Plans and jobs see only the rules.
+- One in Celsius is compared with the steel, the dew point and each 10 C step just as if nothing had
+  been converted. That whole plans for Celsius sheets are unchanged is only tested.
+
 No input causes an overflow or an index out of range in the library's own code.
 
 ## What's only tested
 - Reading one line of a sheet: its words, numbers and units, and whether it can be read at all,
   which a row can't if its own times are out of order. Tests read back every value of each limit,
-  and generated sheets in each unit and in any order.
+  in Celsius and in Fahrenheit, and generated sheets in each unit of time and in any order.
 - The dew point, which comes from the Magnus formula and is rounded up to a tenth. Its range is
   checked on every call. Tests try every temperature and humidity that's accepted against that
   formula run backward, and against the Hyland-Wexler equation. By the latter it's never over 0.1 C
@@ -231,8 +250,8 @@ No input causes an overflow or an index out of range in the library's own code.
   it may be up to 1.4 C too low.
 - The numbers in `gap_minutes`, `hot_minutes` and `cured_percent`, the choice between
   `no_window_yet` and `will_need_sanding`, and how little a rounded wait or drying time loses. Whole
-  plans and jobs are compared with a model that goes a minute at a time, on generated sheets and
-  weather.
+  plans and jobs are compared with a model that goes a minute at a time, on generated weather and
+  sheets in either unit or both.
 - The C interface and the small caller, with its rounding of records to tenths, by test/hosts.sh.
 
 A sensor that's stuck at a plausible value isn't detected. Running out of memory ends the process,
