@@ -161,19 +161,25 @@ recoat_drop_Job(&job.ok);  // This frees job.ok.plan too, which is the last coat
   long the job or the drying. If every other sample is followed by a gap, it takes half as long again.
 
 ## What's proved
+A *record* is a reading or a forecast point. The rules for plans and jobs hold for any compiled sheet
+and any records, on these terms:
+- The weather is what the records say, in the tenths that you pass. A forecast point is left out once
+  there's a reading for its minute or a later one.
+- The dew and frost points are as the library works them out, which is only tested.
+- Each minute's share of a wait or a drying time is rounded to the safe side. So a wait such as 37 h
+  can cost a minute of curing or aging. That it costs no more is only tested.
+
 ### Plans
-These hold for any compiled sheet and any records, taking the dew and frost points as the library
-works them out. The claims are on `plan` in recoat.stet, in proved.stet, and in src/curing.stet,
-src/rules.stet and src/timeline.stet.
+The claims are on `plan` in recoat.stet, in proved.stet, and in src/curing.stet, src/rules.stet and
+src/timeline.stet.
 - A minute is in a window just when it isn't in the past, the minimum wait is over, the maximum
   hasn't run out, and the weather is known and within the sheet's limits. So no window has a minute
   of a gap. Windows are in order, and no two touch.
 - A minute only cures, or is in a window, if it's between two records that are no further apart than
   the larger `max_spacing`.
 - No window has a minute for which the nearest record on either side is too humid, too cold, too
-  near the dew point or, where that's below 0 C, too near the frost point. Until the next forecast
-  point, that includes the last reading and each point that has come due since. A point is left out
-  only if there's a reading for its minute or later.
+  near the dew point or, where that's below 0 C, too near the frost point. From the last reading to
+  the next forecast point, each point that has come due in between counts too.
 - The earliest and latest times are the minutes at which the waits are used up. The verdict is
   `sand_first` just when the latest has come, and `paint` just when there's a window.
 - Whatever the weather, no window begins before the shortest wait on the sheet is over, or lasts
@@ -183,42 +189,45 @@ src/rules.stet and src/timeline.stet.
 - A coat never cures faster than the warmest row that its steel stayed at or above, and never ages
   more slowly than a row that its steel reached.
 - Over the hottest row, the maximum wait is halved as above, in whole minutes and never below one.
-  Once the records have had the steel at or above a temperature for longer at a stretch than the
-  maximum wait there, halved or not, there's never another window.
-- A gap ages just as the hottest row does, or as the hottest record at its ends or inside it if
-  that's hotter, leaving out forecast points that a reading has overruled.
-- If readings or forecast points go missing from a call to `plan`, and each leaves a gap, the coat
-  is ready no sooner. If **none of them was hotter than the hottest row,** it also needs sanding no
-  later, and gets no minute that it wouldn't have had. Nobody can know that a lost record was hotter
-  than the sheet, so losing one that was can put sanding off. None of this holds for a missing
-  reading if the one before it is within the readings' `max_spacing` of the next, or of now. Nor
-  does it for a missing point between records that are within the larger `max_spacing`. Those may
-  leave no gap.
+- Once the steel has stayed at or above a temperature for longer than the maximum wait there, halved
+  or not, there's never another window.
+- A gap ages as the hottest row does, or as the hottest record at its ends or inside it if that's
+  hotter.
+- If records go missing and each leaves a gap, the coat is ready no sooner. If **none of them was
+  hotter than the hottest row,** it also needs sanding no later, and its windows gain no minute.
+  Losing a hotter one can put sanding off.
+  - A missing reading leaves a gap if the one before it is more than the readings' `max_spacing`
+    from the next, and from now.
+  - A missing forecast point leaves a gap if the records on either side of it are more than the
+    larger `max_spacing` apart.
 - `hot_minutes` is above zero if any record from the coat until the latest time is hotter than the
-  sheet's hottest row, unless it's a forecast point that a reading has overruled.
+  hottest row.
 - A plan is refused just when a number is out of range, samples are out of order, or a reading is
-  later than now. The input that a refusal names has the fault that it gives.
+  later than now. The input that a refusal names has the fault that it gives. But `out_of_order` only
+  means that a sample isn't later than the one before it, and **the wrong time may be that one's.**
 
 ### Jobs
-These hold on the same terms. The claims are on `plan_job` in recoat.stet, in proved.stet, and in
-src/starts.stet and src/rules.stet.
-- A minute is a start just when each minute of the job is in a window of the last coat's plan, and
-  the weather is known and within the new paint's limits from then until the coat is dry. Drying is
-  counted from the job's end, by the warmest row that the steel stayed at or above, and each
-  minute's share is rounded down. The spans are in order, and no two touch.
-- A span's dry time is just when a job at its last start is dry. That's never sooner after the job's
-  end than the shortest drying time on the sheet, and never later than the forecast's last point.
+The claims are on `plan_job` in recoat.stet, in proved.stet, and in src/starts.stet and
+src/rules.stet.
+- A minute is a start just when the whole job lies in a window of the last coat's plan, and the
+  weather is known and within the new paint's limits from the start until the coat is dry. The spans
+  are in order, and no two touch.
+- Drying is counted from the job's end, by the warmest row that the steel stayed at or above.
+- A span's dry time is just when a job at its last start is dry. That's at least the sheet's
+  shortest drying time after the job's end, and never later than the forecast's last point.
 - From a span's first start until its dry time, each minute is between two records that are no
   further apart than the larger `max_spacing`. The nearest record on either side is within the new
   paint's limits, with the same records counted as for a window.
 - A job of the longest length has a start, unless that's 0, and no longer one has.
 - The verdict is `paint` just when there's a start, and `sand_first` just when the latest time has
   come. The job's plan is the one that `plan` returns.
-- A job is refused just when its length is out of range, or a plan would be refused. The input that
-  a refusal names has the fault that it gives.
+- A job is refused just when its length is out of range, or a plan would be refused. A refusal names
+  the length, or else an input that's at fault, as a plan's does.
 
 ### Sheets
-These take each line as the library reads it. The claims are in src/sheet.stet and src/units.stet.
+**Reading a line is only tested.** That covers its words, numbers and units, and whether a number is
+converted as a temperature or as a margin. These rules take each line as it was read. The claims are
+in src/sheet.stet and src/units.stet.
 - The rules have every row and setting that a line gives, and no others. Their rows go from cold to
   hot, none waits longer than a colder one, and each maximum wait is longer than its minimum.
 - No drying time is longer than its row's minimum wait, or than a colder row's drying time. Either
@@ -226,14 +235,13 @@ These take each line as the library reads it. The claims are in src/sheet.stet a
 - A sheet is refused just when a line can't be read, a setting or a row's temperature is given
   twice, a row waits or dries for longer than a colder one, only some rows have a drying time, or
   something that's required is missing. The line that a refusal names has the fault that it gives.
-
-Given the number and the unit that were read for a temperature or a margin:
-- It's accepted just when it's in range, and it's converted with no rounding. So two are equal, or in
-  order, just when the temperatures that they mean are.
-- If two sheets say the same line for line, in whatever units, and both are accepted, they get the
-  same rules. Plans and jobs see only the rules.
-- One in Celsius is compared with the steel, the dew point and each 10 C step just as if nothing had
-  been converted. That whole plans for Celsius sheets are unchanged is only tested.
+- Converting a temperature or a margin, from either unit, rounds nothing and refuses just what's out
+  of range. So 68 F and 20 C come out the same, and a warmer temperature always comes out warmer.
+- If two accepted sheets come out the same line for line, whatever their units, they get the same
+  rules. Plans and jobs see only the rules.
+- A number in Celsius is compared with the steel, the dew point and each 10 C step just as if nothing
+  had been converted. That whole plans for Celsius sheets are as they were before sheets could be in
+  Fahrenheit is only tested.
 
 No input causes an overflow or an index out of range in the library's own code.
 
