@@ -61,3 +61,66 @@ I saw each of these. None breaks a rule, but each could hurt.
 5. **`60° F` is refused,** with the space after the degree sign, as `20° C` always was. So are `60ºF`,
    `60℉`, `−5 F` with a true minus, and `60 F` with a no-break space. Sheets are often printed so. The
    message gives only the range, which the number is within, so it doesn't show what to change.
+
+## 2027-01-07, again, at 05a7406
+One new bug was found, in the small caller, and none in the library. No code has changed since the
+review above, so its bug and its questions still stand.
+
+### What I tried
+I looked where that review didn't, through the C interface and the small caller.
+- One argument changed at a time, on 3,000 random spells of weather: the clock run on through a
+  forecast that comes true, all times moved to either end of their range, each limit made stricter,
+  and a job of the longest length and a minute more. Every answer moved as it should.
+- 20,000 pairs of waits, from a minute to 100 years. Rounding cost at most a minute, on the safe side.
+- The coldest steel that gets a window, in 10,336 kinds of air from -45 C to 50 C, against Murphy and
+  Koop's equations. The dew or frost point was from 0.04 C too low to 0.16 C too high.
+- Each allocation of a `compile` and a `plan_job` failing in turn inside `recoat_TRY`, and eight
+  threads sharing rules, with small stacks and each rounding mode. Nothing leaked or differed.
+- README.md's C program, and its figures for a million samples, which are about right. A job on a
+  million samples with a sheet of 2,501 rows took 2.2 s.
+- The caller with a sheet cut at every byte, files swapped, doubled or piped in, another time zone,
+  and odd numbers and dates.
+
+### Bug 2: the small caller takes a year with digits missing for one in antiquity
+**Input.** In a copy of examples/sunny.csv, put this warning of fog before the first forecast line,
+and run README.md's first command on it:
+
+    forecast,27-09-14T22:00,20,20,99
+
+**Right answer.** The line is refused by its number, by rule 7 in NOTES.md. The caller's usage says
+"Times look like 2027-09-14T15:00", and it does refuse `2027-9-14`, and even `0027-09-14`. With the
+year written `2027`, the first window doesn't begin until 2027-09-15T00:00.
+
+**What it did.** It exited with 0, gave no warning, and offered the fog. `207-09-14` does the same.
+
+    window      2027-09-14T21:00 to 2027-09-15T03:00
+
+The command's own times are read the same way. Take a sheet with 5 C, 85 % and 3 C, and the rows
+`at 20 C: 4 h to unlimited` and `at 55 C: 2 h to unlimited`, with sunny.csv and now at
+2027-09-14T21:00. A coat at `2027-09-14T20:30` is 12% cured. One at `27-09-14T20:30` is "100% cured"
+and may be painted at once, with a note that 1051898070 min have no readings. On examples/primer.sheet,
+a coat at `27-09-14T15:00` "needs sanding first".
+
+### For the owner to decide
+I saw each of these. README.md or NOTES.md allows them, but each could hurt. All use
+examples/primer.sheet, with the coat at 0, both spacings 60, and hourly records at 40% unless they
+say otherwise.
+
+6. **Leaving out a reading of just over 100% opens a window in fog.** A wet sensor can read so. With
+   the steel and the air at 20 C and now at 800, a further reading of 100% at 800 puts the window off
+   until 840. One of 100.4% is refused. Leave it out, as README.md says, and the window begins at 800,
+   with no gap minutes. Should README.md say to pass such a reading as 100%?
+7. **A dead humidity sensor takes the steel's good readings with it.** Now is 720, the forecast runs
+   to 2400, the air is 25 C, and the steel is 70 C from 300 through 540 and otherwise 40 C. The verdict
+   is `sand_first`, from 453. If those five readings have 0%, they're refused. Leave them out, and the
+   window is 720 to 1710, with 360 gap minutes and no hot ones. Should there be a way to keep the heat?
+8. **A hot reading from the day before the coat can call for sanding, with no warning of heat.** Take
+   readings of 70 C at -1440 and 40 C at 240 and 300, with now at 300, a forecast of 40 C, and the air
+   at 25 C. The verdict is `sand_first`, from 240, at 28% cured and with no hot minutes. Without the
+   first reading, which README.md says to pass, the window is 450 to 1860. Should a plan say when a gap
+   aged by the rule of thumb?
+9. **A job that could start now is told that it will need sanding.** The steel is 55 C, the air is
+   25 C, now is 720, and the job takes 180 with the same paint. A forecast that ends at 960 gives
+   `will_need_sanding`. The same weather out to 1200 gives the starts 720 to 780. The other way about,
+   with now at 900 and one point at 930, it's `no_window_yet`, though only 60 minutes of the maximum
+   wait are left. Should a job's verdict allow for its length and its drying?
