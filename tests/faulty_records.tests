@@ -1,0 +1,76 @@
+// Sensors that drop out and records that are wrong, on the owner's cases. Times are minutes.
+
+import ../recoat { Job, Plan, plan, plan_job }
+import ../src/rules { Rules }
+import ../src/section { Sample, Section, Series }
+import ../src/sheet
+import ../src/starts { StartSpan }
+import ../src/units { Celsius }
+import ../src/windows { Window }
+
+fn paint() -> Rules {
+  sheet.compile("""
+    product: Test paint
+    minimum curing temperature: 5 C
+    maximum humidity: 85 %
+    dew point margin: 3 C
+    at 10 C: 24 h to 14 d
+    at 40 C: 2 h to 32 h
+    """)
+}
+
+fn sample(at: Int, steel: Celsius = 40) -> Sample { Sample { at, steel, air: 25, humidity: 40 } }
+
+fn hourly(first: Int, last: Int) -> List<Sample> {
+  List.filled_by((last - first) / 60 + 1, hour => sample(first + hour * 60))
+}
+
+// The coat went on at 0, and both spacings are 60.
+data Records { now: Int, readings: List<Sample>, forecast: List<Sample> }
+
+fn Records.section(self) -> Section {
+  Section {
+    coated_at: 0,
+    readings: Series { samples: @readings, max_spacing: 60 },
+    forecast: Series { samples: @forecast, max_spacing: 60 },
+  }
+}
+
+fn Records.planned(self) -> Plan { plan(paint(), @section(), @now) }
+fn Records.job(self) -> Job { plan_job(paint(), @section(), @now, paint(), 180) }
+
+fn with_point_at_300(steel: Celsius, reading_times: [Int]) -> Records {
+  Records {
+    now: 600,
+    readings: reading_times.map(at => sample(at)),
+    forecast: [sample(300, steel)] + hourly(660, 2400),
+  }
+}
+
+test "heat that was forecast in a gap still calls for sanding once the sensor is back" {
+  found = with_point_at_300(65, each<List<Int>>([0], [0, 600])).planned()
+  expect found.verdict == :sand_first and found.latest == 240
+}
+
+test "a hot point ages its gap and is reported, even before the first reading" {
+  records = with_point_at_300(45, each<List<Int>>([0, 600], [600]))
+  found = records.planned()
+  expect found.windows == [Window { start: 720, end: 1320 }] and found.hot_minutes == 1
+  expect records.job().starts == [StartSpan { first: 720, last: 1140, dry_at: 1440 }]
+}
+
+test "a cold point doesn't slow its gap's aging" {
+  expect with_point_at_300(0, [0, 600]).planned().windows == [Window { start: 720, end: 1920 }]
+}
+
+test "only a reading for its minute, or two close ones around it, overrule a hot point" {
+  (times, start, end, hot_minutes) = each<(List<Int>, Int, Int, Int)>(
+    ([0, 300, 600], 720, 1920, 0),
+    ([0, 270, 330, 600], 660, 1920, 0),
+    (hourly(0, 600).map(reading => reading.at), 600, 1920, 0),
+    ([0, 270, 331, 600], 720, 1859, 1),
+  )
+
+  found = with_point_at_300(45, times).planned()
+  expect found.windows == [Window { start, end }] and found.hot_minutes == hot_minutes
+}
