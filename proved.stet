@@ -101,6 +101,50 @@ pub proof fn heat_ends_the_windows(
   }
 }
 
+// If the sensor was out between two times, all of that time ages at least as a point that was
+// forecast inside it, whatever was read before or since. So if it outlasted that point's maximum
+// wait, the coat needs sanding.
+pub proof fn forecast_heat_outlasts_an_outage(
+  rules: Rules,
+  section: Section,
+  now: Int,
+  point: Sample,
+  from: Int,
+  until: Int,
+) {
+  require section.makes_sense(now) and section.forecast.samples.has(point)
+  require -end_of_time <= from < point.at < until <= now
+  require until - from > section.readings.max_spacing
+  require every reading in section.readings.samples { reading.at <= from or reading.at >= until }
+
+  claim if timeline.stretches(section, now) returns weather
+      and max_wait_at(rules, in_fahrenheit(point.steel)) is some(wait) {
+    every minute in from..until {
+      fastest_aging(rules, exposure_at(weather, minute)) * wait >= whole_wait
+    }
+  }
+
+  claim if plan(rules, section, now) returns found
+      and max_wait_at(rules, in_fahrenheit(point.steel)) is some(wait) {
+    if section.coated_at <= from and until - from > wait { found.verdict is :sand_first }
+  }
+
+  steel = in_fahrenheit(point.steel)
+  prove every minute in from..until { section.speaks_for(point, minute, now) }
+  if timeline.stretches(section, now) returns weather and max_wait_at(rules, steel) is some(wait) {
+    prove every minute in from..until {
+      fastest_aging(rules, exposure_at(weather, minute)) * wait >= whole_wait
+    } by {
+      no_minute_ages_too_slowly(rules, section, now, minute, steel)
+    }
+
+    if plan(rules, section, now) returns found and section.coated_at <= from {
+      aging_adds_up(rules, weather, section.coated_at, from, until, wait)
+      prove if until - from > wait { has_come(found.latest, until - 1) }
+    }
+  }
+}
+
 // The two differ only in that `patchy` may lack some readings and forecast points.
 pub spec fn lacks_records_of(patchy: Section, full: Section) -> Bool {
   patchy.coated_at == full.coated_at

@@ -112,9 +112,17 @@ spec fn has_fault_at(samples: [Sample], index: Int, fault: InputFault) -> Bool {
 
 // The sample is a reading, or a forecast point that no reading has overruled.
 pub spec fn Section.is_current(self, sample: Sample) -> Bool {
-  @readings.samples.has(sample)
-    or (@forecast.samples.has(sample)
-      and every reading in @readings.samples { reading.at < sample.at })
+  @readings.samples.has(sample) or (@forecast.samples.has(sample) and not @is_measured(sample.at))
+}
+
+// There's a reading for that very minute, or two around it that are within their spacing.
+pub spec fn Section.is_measured(self, minute: Int) -> Bool {
+  readings = @readings.samples
+  (any reading in readings { reading.at == minute }) or any before in readings {
+    any after in readings {
+      before.at < minute < after.at <= before.at + @readings.max_spacing
+    }
+  }
 }
 
 // The sample is one of the section's records, and nothing nearer to the minute takes its place.

@@ -280,20 +280,19 @@ fn World.around(self, minute: Int) -> List<Point>? {
   points
 }
 
-// A forecast point only counts if it's later than every reading.
+// Returns the record for a minute of a gap. A reading takes the place of a forecast point.
 fn World.record_at(self, minute: Int) -> Point? {
-  records = if @readings.any(reading => reading.at >= minute) { @readings } else { @forecast }
-  records.first_where(point => point.at == minute)
+  try (@readings + @forecast).first_where(point => point.at == minute)
 }
 
-// A gap is as hot as the hottest row, the records at its ends, or a point inside that still counts.
+// A gap is as hot as the hottest row, the records at its ends, or any forecast point inside it.
 fn World.gap_steel(self, minute: Int) -> Tenths {
   usable = @readings + @forecast.filter(point => point.at > @now)
   start = usable.last_where(point => point.at <= minute)?.at else Int.min_value()
   end = usable.first_where(point => point.at > minute)?.at else Int.max_value()
-  standing = @forecast.filter(point => @readings.all(reading => reading.at < point.at))
+  inside = @forecast.filter(point => start < point.at < end)
   var steel = @paint.hottest()
-  for record in @readings + standing {
+  for record in usable + inside {
     if start <= record.at <= end { steel = max(steel, ninths(record.steel.degrees)) }
   }
 
@@ -425,6 +424,40 @@ test "a plan agrees with the model for any sheet" (
   world_of(paint_of(choice), past, future, delay, coat).expect_agreement()
 }
 
+// The forecast begins before the readings do, and the two know nothing of each other.
+fn World.with_old_forecast(self, spells: [Spell]) -> World {
+  first = @forecast.first()?.at else (@now + 1)
+  World { ..self, forecast: points_of(spells, -8).filter(point => point.at < first) + @forecast }
+}
+
+test "a plan agrees with the model when old forecast points are still passed" (
+  choice: PaintChoice,
+  past: [Spell],
+  old_forecast: [Spell],
+  future: [Spell],
+  delay: Small,
+  coat: u8,
+) {
+  world = world_of(each(quick_paint, paint_of(choice)), past, future, delay, coat)
+  world.with_old_forecast(old_forecast).expect_agreement()
+}
+
+test "a plan agrees with the model for a hot point among any readings" {
+  // Each bit says whether there's a reading in one of these minutes.
+  times = [0, 1, 4, 5, 6, 9, 10]
+  for bits in 0..1 << times.size {
+    var readings = List<Point>()
+    for bit, at in times {
+      if ((bits >> bit) & 1) == 1 { readings.push(Point { at, steel: :mild, air: :dry }) }
+    }
+
+    for at in -1..=13 {
+      forecast = [Point { at, steel: :sunny, air: :dry }, Point { at: 14, steel: :hot, air: :dry }]
+      World { paint: quick_paint, coated_at: 0, now: 12, readings, forecast }.expect_agreement()
+    }
+  }
+}
+
 test "a plan agrees with the model for every change of weather" {
   paint = each(quick_paint, awkward_paint, lasting_paint, winter_paint, fahrenheit_paint)
   for first in Steel.all {
@@ -459,8 +492,10 @@ test "an outage never offers a minute that the lost readings would have ruled ou
   coat: u8,
   outage: u8,
   choice: PaintChoice,
+  old_forecast: [Spell],
 ) {
   full = world_of(each(quick_paint, paint_of(choice)), past, future, delay, coat)
+    .with_old_forecast(each([], old_forecast))
 
   // The outage is over by now. One that has lasted no longer than the spacing isn't a gap yet.
   from = full.now - reading_spacing - Int(outage) % (full.now + 1)
