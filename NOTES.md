@@ -18,7 +18,9 @@ None.
    the new paint until its last stroke is dry.
 9. Every start that meets those terms is offered to me.
 10. A sheet in Fahrenheit gets the same answers as one in Celsius that gives the same temperatures.
-11. A sheet that's all in Celsius gets the answers that it got before sheets could be in Fahrenheit.
+11. Letting sheets be in Fahrenheit changes no answer for a sheet that's all in Celsius.
+12. A gap never ages more slowly than the heat that was forecast inside it, even once the sensor is
+    back.
 
 ## Other rules
 - Waits between two rows aren't interpolated. The minimum wait is the colder row's, and the maximum
@@ -28,16 +30,18 @@ None.
   one, and an unlimited wait stays unlimited. The minimum wait stays that row's, so the maximum can
   run out before the coat is ready.
 - A gap adds nothing toward readiness, and ages at least as the hottest row does. If a record at
-  either end is hotter than that row, or a forecast point inside that no reading has overruled, the
-  whole gap ages as the hottest of those does. That includes the time before the first record and
-  after the last. A lone reading, or a lone point that's still to come, ends one gap and begins
-  another.
+  either end is hotter than that row, or a forecast point inside it, the whole gap ages as the
+  hottest of those does. That includes the time before the first record and after the last. A lone
+  reading, or a lone point that's still to come, ends one gap and begins another.
 - `hot_minutes` counts just a hot record's own minute of a gap, and only from the coat until the
   latest time. So a gap can age by the rule of thumb with no warning.
 - Records that are lost and leave a gap never help, if they were no hotter than the hottest row.
 - Only `max_spacing` shows that a reading is missing. If its neighbors are within it, they speak for
   that time even if it was worse. A sensor that repeats a plausible value is believed.
-- A reading overrules all that was forecast for its minute or before, even if it's the drier one.
+- A forecast point is overruled by a reading for its own minute, or by two around it that are within
+  the readings' `max_spacing`, even if they're drier or cooler. It's then checked and ignored. Any
+  other point that's earlier than the last reading is inside a gap, and counts only toward that gap's
+  heat and its hot minutes.
 - The verdict is `will_need_sanding` if the maximum wait runs out with no window by the forecast's
   last point, even if a hole in the forecast is the cause. With no forecast it's `no_window_yet`.
 - No coat may go on steel that's below the minimum curing temperature.
@@ -55,7 +59,7 @@ None.
   up the maximum wait like any other.
 - A forecast point for now or earlier never stands in for a reading. If it's later than the last
   reading, it counts with that reading and the next point, and the worst of them stands for all the
-  time between those two. Otherwise it's checked and then ignored.
+  time between those two.
 - The last reading is joined to the next forecast point if the reading is within the readings'
   `max_spacing` of now, the point is within the forecast's, and the point is within the larger of the
   two of the record before it. That record is the reading, or a point that has come due since.

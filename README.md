@@ -150,9 +150,14 @@ recoat_drop_Job(&job.ok);  // This frees job.ok.plan too, which is the last coat
 - Samples that are more than `max_spacing` minutes apart leave a *gap*. Between closer ones, the
   worse of the two stands for the whole time. A gap ages as the hottest row does, or as the hottest
   record at its ends or forecast inside it, if that's hotter. `hot_minutes` may be 0 even then.
-- Keep passing a forecast point after its time has come. It can't stand in for a reading, but what
-  it warns of counts until there's a reading for that minute or a later one. Without it, the time
-  from the last reading to the next point may be a gap.
+- **Keep passing old forecast points:** all that are later than the last reading before the coat, or
+  all of them if there's no such reading. They can't stand in for readings, but:
+  - One that's later than every reading still counts for all that it warns of. Without it, the time
+    from the last reading to the next point may be a gap.
+  - One that's inside a gap in the readings, even the gap before the first, counts toward that gap's
+    heat and `hot_minutes`, whatever readings come later. Without it, sanding may be put off.
+  - You can stop passing one that's *overruled*, by a reading for its own minute or by two around it
+    that are within the readings' `max_spacing`.
 - A sample that's impossible or out of order is refused by its index. Leave it out and call again.
 - `plan` keeps no state, so pass all the readings since the last coat, and the one before it. A
   million samples take about 0.2 s and 110 MB, or 140 MB if all are hotter than the sheet. Threads
@@ -163,8 +168,8 @@ recoat_drop_Job(&job.ok);  // This frees job.ok.plan too, which is the last coat
 ## What's proved
 A *record* is a reading or a forecast point. The rules for plans and jobs hold for any compiled sheet
 and any records, on these terms:
-- The weather is what the records say, in the tenths that you pass. A forecast point is left out once
-  there's a reading for its minute or a later one.
+- The weather is what the records say, in the tenths that you pass. A forecast point that's overruled
+  is left out, and any other that's earlier than the last reading counts only for its heat.
 - The dew and frost points are as the library works them out, which is only tested.
 - Each minute's share of a wait or a drying time is rounded to the safe side. So a wait such as 37 h
   can cost a minute of curing or aging. That it costs no more is only tested.
@@ -192,7 +197,8 @@ src/timeline.stet.
 - Once the steel has stayed at or above a temperature for longer than the maximum wait there, halved
   or not, there's never another window.
 - A gap ages as the hottest row does, or as the hottest record at its ends or inside it if that's
-  hotter.
+  hotter, whatever readings come later. So if a gap in the readings since the coat has outlasted the
+  maximum wait of a point that was forecast inside it, the verdict is `sand_first`.
 - If records go missing and each leaves a gap, the coat is ready no sooner. If **none of them was
   hotter than the hottest row,** it also needs sanding no later, and its windows gain no minute.
   Losing a hotter one can put sanding off.
@@ -240,8 +246,7 @@ in src/sheet.stet and src/units.stet.
 - If two accepted sheets come out the same line for line, whatever their units, they get the same
   rules. Plans and jobs see only the rules.
 - A number in Celsius is compared with the steel, the dew point and each 10 C step just as if nothing
-  had been converted. That whole plans for Celsius sheets are as they were before sheets could be in
-  Fahrenheit is only tested.
+  had been converted. That Fahrenheit changes no whole plan for a Celsius sheet is only tested.
 
 No input causes an overflow or an index out of range in the library's own code.
 

@@ -236,13 +236,11 @@ test "a whole gap ages as a hot record at either end does" {
   expect found.latest == 480 and found.verdict == :sand_first
 }
 
-test "a whole gap ages as a hot forecast point inside it does, until a reading overrules that" {
-  found = plan_after_gap(summer(0, 0, 30), summer(5, 5, 55))
+test "a whole gap ages as a hot forecast point inside it does, unless a reading overrules it" {
+  found = plan_after_gap(summer(0, 0, 30) + each([], summer(10, 10, 30)), summer(5, 5, 55))
   expect found.latest == 480 and found.verdict == :sand_first
 
-  overruling = each(5, 10)
-  readings = summer(0, 0, 30) + summer(overruling, overruling, 30)
-  expect plan_after_gap(readings, summer(5, 5, 55)).latest == 1920
+  expect plan_after_gap(summer(0, 0, 30) + summer(5, 5, 30), summer(5, 5, 55)).latest == 1920
 }
 
 test "a hot record from before the coat still ages the gap that follows it" {

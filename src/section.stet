@@ -196,17 +196,36 @@ pub fn Section.records_over(self, limit: Fahrenheit) -> List<Sample> {
     if @is_current(sample) and in_fahrenheit(sample.steel) > limit { result.has(sample) }
   }
 
-  @readings.samples.filter(reading => fahrenheit(reading.steel) > limit)
-    + @forecast.samples.filter(point => fahrenheit(point.steel) > limit and not @overrules(point))
+  var records = @readings.samples.filter(reading => fahrenheit(reading.steel) > limit)
+  for point in @forecast.samples {
+    if fahrenheit(point.steel) > limit and not @overrules(point) { records.push(point) }
+  }
+
+  records
 }
 
 // Returns the forecast points for now or earlier that no reading has overruled.
 pub fn Section.come_due(self, now: Minute) -> List<Sample> {
+  proved require are_sound(@readings.samples) and are_sound(@forecast.samples)
+  claim are_sound(result)
+  claim every point: Sample {
+    result.has(point)
+      == (@forecast.samples.has(point) and point.at <= now and not @is_measured(point.at))
+  }
+
   @forecast.samples.filter(point => point.at <= now and not @overrules(point))
 }
 
 fn Section.overrules(self, point: Sample) -> Bool {
-  @readings.samples.last() is some(reading) and reading.at >= point.at
+  claim if are_sound(@readings.samples) { result == @is_measured(point.at) }
+
+  // Most points are later than every reading, and need no search.
+  readings = @readings.samples
+  if readings.is_empty() or readings[readings.size - 1].at < point.at { return false }
+
+  next = readings.partition_point(reading => reading.at < point.at)
+  if readings[next].at == point.at { return true }
+  next > 0 and i128(readings[next].at) - readings[next - 1].at <= @readings.max_spacing
 }
 
 // Returns the temperature that the steel has to keep its margin from. That's the dew point, or

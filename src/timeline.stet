@@ -132,12 +132,21 @@ pub fn stretches(section: Section, now: Time) -> List<Stretch> {
   samples = section.readings.samples + section.forecast.samples.filter(point => point.at > now)
   prove are_sound(samples)
 
-  List.filled_by(samples.size + 1, index => stretch_before(index, samples, section, now))
+  come_due = section.come_due(now)
+  List.filled_by(samples.size + 1, index => stretch_before(index, samples, come_due, section, now))
 }
 
-// Returns the stretch that ends at the sample with this index, or else the one after the last.
-fn stretch_before(index: Int, samples: [Sample], section: Section, now: Time) -> Stretch {
+// Returns the stretch that ends at the sample with this index, or else the one after the last. A
+// gap has the heat of any points that came due inside it.
+fn stretch_before(
+  index: Int,
+  samples: [Sample],
+  come_due: [Sample],
+  section: Section,
+  now: Time,
+) -> Stretch {
   proved require section.makes_sense(now) and samples == evidence(section, now)
+  proved require come_due == section.come_due(now)
   proved require are_sound(samples) and 0 <= index <= samples.size
   claim comes_before(result, samples, index)
   claim result.exposure is :known(_) or has_hottest_record(result, section)
@@ -154,14 +163,21 @@ fn stretch_before(index: Int, samples: [Sample], section: Section, now: Time) ->
     return Stretch { start, end, exposure: :known(known) }
   }
 
-  // A reading has overruled any forecast point inside a gap, unless the gap follows them all.
-  hottest = if index == section.readings.samples.size {
-    hottest_steel(ends + section.come_due(now))
-  } else {
-    hottest_steel(ends)
+  // Most gaps have no point inside, and needn't build a list.
+  inside = during(come_due, start, end)
+  hottest = if inside.is_empty() { hottest_steel(ends) } else { hottest_steel(ends + inside) }
+  Stretch { start, end, exposure: :gap(hottest) }
+}
+
+// Returns the samples from one time through another.
+fn during(samples: [Sample], start: Time, end: Time) -> [Sample] {
+  proved require are_sound(samples)
+  claim every sample: Sample {
+    result.has(sample) == (samples.has(sample) and start <= sample.at <= end)
   }
 
-  Stretch { start, end, exposure: :gap(hottest) }
+  rest = samples[samples.partition_point(sample => sample.at < start)..]
+  rest[..rest.partition_point(sample => sample.at <= end)]
 }
 
 fn hottest_steel(records: [Sample]) -> Temperature? {

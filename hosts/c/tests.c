@@ -180,6 +180,34 @@ static void test_long_jobs_and_slow_drying(void) {
   free(samples);
 }
 
+// Two years of readings for every other minute, with a hot forecast point in each gap. Looking
+// through the whole forecast for each gap would take minutes.
+static void test_an_old_point_in_every_gap(void) {
+  enum { YEAR = 365 * DAY };
+  recoat_Sample *samples = malloc(2 * YEAR * sizeof *samples);
+  EXPECT(samples != NULL);
+  for (int i = 0; i < YEAR; i++) {
+    samples[i] = mild(2 * i);
+    samples[YEAR + i] = mild(2 * i + 1);
+    samples[YEAR + i].steel = 300;
+  }
+
+  recoat_RulesOrBadSheet compiled = compile_with_row("at 20 C: 8 h to 1440 d");
+  EXPECT(compiled.kind == recoat_RulesOrBadSheet_ok);
+  recoat_Section section = {
+      .coated_at = 0,
+      .readings = {.samples = {samples, YEAR}, .max_spacing = 1},
+      .forecast = {.samples = {samples + YEAR, YEAR}, .max_spacing = 1},
+  };
+  recoat_PlanOrBadInput planned = recoat_plan(&compiled.ok, &section, 2 * YEAR);
+  EXPECT(planned.kind == recoat_PlanOrBadInput_ok && planned.ok.verdict == recoat_Verdict_sand_first);
+  EXPECT(planned.ok.latest.value == 720 * DAY && planned.ok.hot_minutes == 360 * DAY);
+
+  recoat_drop_Plan(&planned.ok);
+  recoat_drop_Rules(&compiled.ok);
+  free(samples);
+}
+
 int main(void) {
   recoat_RulesOrBadSheet compiled = compile_with_row("at 10 C: 8 h to 24 h\nat 20 C: 8 h to 24 h");
   EXPECT(compiled.kind == recoat_RulesOrBadSheet_ok);
@@ -190,6 +218,7 @@ int main(void) {
   test_no_records_and_bad_ones(&compiled.ok);
   test_two_years_by_the_minute();
   test_long_jobs_and_slow_drying();
+  test_an_old_point_in_every_gap();
 
   recoat_drop_Rules(&compiled.ok);
   return 0;
