@@ -2,7 +2,7 @@
 
 import ../recoat { Job, Plan, plan, plan_job }
 import ../src/rules { Rules }
-import ../src/section { Sample, Section, Series }
+import ../src/section { BadInput, InputFault, Sample, Section, Series }
 import ../src/sheet
 import ../src/starts { StartSpan }
 import ../src/units { Celsius }
@@ -73,4 +73,44 @@ test "only a reading for its minute, or two close ones around it, overrule a hot
 
   found = with_point_at_300(45, times).planned()
   expect found.windows == [Window { start, end }] and found.hot_minutes == hot_minutes
+}
+
+// The steel is 65 C from 300 through 540, in the readings at indexes 5 to 9.
+fn hot_spell() -> Records {
+  readings = hourly(0, 240) + hourly(300, 540).map(hot => sample(hot.at, 65)) + hourly(600, 720)
+  Records { now: 720, readings, forecast: hourly(780, 2400) }
+}
+
+fn Records.expect_refusal(self, bad: BadInput) {
+  rules = paint()
+  expect plan(rules, @section(), @now) fails bad
+  expect plan_job(rules, @section(), @now, rules, 180) fails bad
+}
+
+test "a reading that's dated in the future is named, and leaving it out keeps the others' heat" {
+  var records = hot_spell()
+  records.readings[3].at = each(525_780, 721)
+  records.expect_refusal(BadInput { input: :reading(3), fault: :in_the_future })
+
+  _ = records.readings.remove(3)
+  found = records.planned()
+  expect found.verdict == :sand_first and found.latest == 450
+}
+
+test "a reading that's dated too late but not after now makes the next one out of order" {
+  var records = hot_spell()
+  records.readings[3].at = each(700, 720)
+  records.expect_refusal(BadInput { input: :reading(4), fault: :out_of_order })
+}
+
+test "a reading in the future that's also impossible is refused as impossible" {
+  var records = hot_spell()
+  (reading, fault) = each<(Sample, InputFault)>(
+    (sample(10_000_000_001), :bad_time),
+    (sample(721, 150.1), :bad_temperature),
+    (Sample { ..sample(721), humidity: 0 }, :bad_humidity),
+  )
+
+  records.readings[3] = reading
+  records.expect_refusal(BadInput { input: :reading(3), fault })
 }
