@@ -67,7 +67,9 @@ pub data Job {
 // Works out when a section may have its next coat. The plan keeps no pointer to the arguments.
 export fn plan(rules: Rules, section: Section, now: Minute) -> Plan fails BadInput {
   claim succeeds == section.makes_sense(now)
-  claim if fails bad { section.has_fault(bad, now) }
+  claim if fails bad {
+    section.has_fault(bad, now) and section.is_first_fault(bad, now)
+  }
 
   // The earliest and latest times are just when the two waits are used up.
   claim if succeeds {
@@ -200,7 +202,7 @@ export fn plan_job(
   claim succeeds == (is_good_length and section.makes_sense(now))
   claim if fails bad {
     if is_good_length {
-      section.has_fault(bad, now)
+      section.has_fault(bad, now) and section.is_first_fault(bad, now)
     } else {
       bad == BadInput { input: :length, fault: :bad_length }
     }

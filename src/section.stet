@@ -110,6 +110,20 @@ spec fn has_fault_at(samples: [Sample], index: Int, fault: InputFault) -> Bool {
   }
 }
 
+// If a sample is named, none before it in its series is at fault, so it isn't blamed for another's
+// mistake. And one that's impossible isn't just called late.
+pub spec fn Section.is_first_fault(self, bad: BadInput, now: Int) -> Bool {
+  match bad.input {
+    :reading(index) => @readings.samples.get(index) is some(named)
+      and are_sound(@readings.samples[..index])
+      and (every reading in @readings.samples[..index] { reading.at <= now })
+      and if bad.fault is :in_the_future { named.is_possible() }
+    :forecast_point(index) =>
+      index < @forecast.samples.size and are_sound(@forecast.samples[..index])
+    else => true
+  }
+}
+
 // The sample is a reading, or a forecast point that no reading has overruled.
 pub spec fn Section.is_current(self, sample: Sample) -> Bool {
   @readings.samples.has(sample) or (@forecast.samples.has(sample) and not @is_measured(sample.at))
@@ -149,7 +163,7 @@ pub spec fn Section.has_records_around(self, minute: Int) -> Bool {
 // Fails at the first input that makes no sense.
 pub fn Section.check(self, now: Minute) fails BadInput {
   claim succeeds == @makes_sense(now)
-  claim if fails bad { @has_fault(bad, now) }
+  claim if fails bad { @has_fault(bad, now) and @is_first_fault(bad, now) }
 
   if not is_time(now) { fail BadInput { input: :now, fault: :bad_time } }
   if not is_time(@coated_at) { fail BadInput { input: :coated_at, fault: :bad_time } }
