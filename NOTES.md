@@ -21,6 +21,7 @@ None.
 11. Letting sheets be in Fahrenheit changes no answer for a sheet that's all in Celsius.
 12. A gap never ages more slowly than the heat that was forecast inside it, even once the sensor is
     back.
+13. A reading that's later than now is never blamed on another.
 
 ## Other rules
 - Waits between two rows aren't interpolated. The minimum wait is the colder row's, and the maximum
@@ -70,6 +71,8 @@ None.
   goes for a halved wait too, such as 67 min, and for a drying time.
 - A coat may be planned for the future. Time before it counts for nothing, but a record from before
   it still speaks for the time until the next one, even in a gap.
+- A refusal names the first reading that's at fault, and a forecast point only if no reading is. One
+  that's both impossible and later than now is refused as impossible.
 - A humidity of 0% is refused, as the mark of a dead sensor.
 - A sheet's dew point margin has to be above zero, each maximum wait has to be longer than its
   minimum, and no wait may be over 100 years.

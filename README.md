@@ -209,8 +209,10 @@ src/timeline.stet.
 - `hot_minutes` is above zero if any record from the coat until the latest time is hotter than the
   hottest row.
 - A plan is refused just when a number is out of range, samples are out of order, or a reading is
-  later than now. The input that a refusal names has the fault that it gives. But `out_of_order` only
-  means that a sample isn't later than the one before it, and **the wrong time may be that one's.**
+  later than now. The input that a refusal names has the fault that it gives.
+- If a sample is named, none before it in its series is at fault. So a reading that's later than now
+  is never blamed on another. But `out_of_order` only means that a sample isn't later than the one
+  before it, and **the wrong time may be that one's.**
 
 ### Jobs
 The claims are on `plan_job` in recoat.stet, in proved.stet, and in src/starts.stet and

@@ -169,12 +169,8 @@ pub fn Section.check(self, now: Minute) fails BadInput {
   if not is_time(@coated_at) { fail BadInput { input: :coated_at, fault: :bad_time } }
 
   if @readings.max_spacing < 1 { fail BadInput { input: :readings, fault: :bad_spacing } }
-  if first_fault(@readings.samples) is some((index, fault)) {
+  if first_fault(@readings.samples, until: now) is some((index, fault)) {
     fail BadInput { input: :reading(index), fault }
-  }
-
-  if @readings.samples.find_where(reading => reading.at > now) is some(index) {
-    fail BadInput { input: :reading(index), fault: :in_the_future }
   }
 
   if @forecast.max_spacing < 1 { fail BadInput { input: :forecast, fault: :bad_spacing } }
@@ -183,12 +179,18 @@ pub fn Section.check(self, now: Minute) fails BadInput {
   }
 }
 
-fn first_fault(samples: [Sample]) -> (Size, InputFault)? {
-  claim (result is none) == are_sound(samples)
-  claim if result is some((index, fault)) { has_fault_at(samples, index, fault) }
+// A sample that's later than `until` is in the future.
+fn first_fault(samples: [Sample], until: Minute = end_of_time) -> (Size, InputFault)? {
+  claim (result is none) == (are_sound(samples) and every each in samples { each.at <= until })
+  claim if result is some((index, fault)) {
+    has_fault_at(samples, index, fault) or (fault is :in_the_future and samples[index].at > until)
+  }
 
   for index, sample in samples {
+    invariant are_sound(samples[..index]) and every each in samples[..index] { each.at <= until }
+
     if sample.fault() is some(fault) { return (index, fault) }
+    if sample.at > until { return (index, :in_the_future) }
     if index > 0 and sample.at <= samples[index - 1].at { return (index, :out_of_order) }
   }
 
