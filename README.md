@@ -158,7 +158,13 @@ recoat_drop_Job(&job.ok);  // This frees job.ok.plan too, which is the last coat
     heat and `hot_minutes`, whatever readings come later. Without it, sanding may be put off.
   - You can stop passing one that's *overruled*, by a reading for its own minute or by two around it
     that are within the readings' `max_spacing`.
-- A sample that's impossible or out of order is refused by its index. Leave it out and call again.
+- The first sample that's impossible, out of order, or a reading later than now is refused by its
+  index. What to do before you call again depends on the fault:
+  - If only the humidity is bad, and both temperatures can be trusted, **pass the sample with 100%.**
+    That keeps its heat, and takes the air to be as wet as it can be.
+  - Of two samples that are out of order, the second is named, but either may be wrong. Someone has
+    to check both times. **A program mustn't just drop the one that's named.**
+  - Leave out any other refused sample, knowing that its warning goes with it.
 - `plan` keeps no state, so pass all the readings since the last coat, and the one before it. A
   million samples take about 0.2 s and 110 MB, or 140 MB if all are hotter than the sheet. Threads
   may share one set of rules.
@@ -263,6 +269,7 @@ No input causes an overflow or an index out of range in the library's own code.
 - The frost point, which comes from the Magnus formula over ice and is checked in the same ways,
   wherever the dew point is below 0 C. It keeps to the same bounds, except in air below -50 C, where
   it may be up to 1.4 C too low.
+- That no humidity gives a higher dew or frost point than 100% does, at every air temperature.
 - The numbers in `gap_minutes`, `hot_minutes` and `cured_percent`, the choice between
   `no_window_yet` and `will_need_sanding`, and how little a rounded wait or drying time loses. Whole
   plans and jobs are compared with a model that goes a minute at a time, on generated weather and

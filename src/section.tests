@@ -31,6 +31,18 @@ test second_sample_fault {
   10_000_000_001, 20, 20, 50 => some(:bad_time)
 }
 
+// That's what makes it safe to pass 100% for a humidity that's unknown.
+test "no humidity gives a higher dew or frost point than 100% does" {
+  for tenths in -1000..=1500 {
+    saturated = Sample { ..mild(0), air: Celsius.units(tenths), humidity: 100 }
+    highest = saturated.condensation_point()
+    for humidity in 1..1000 {
+      expect Sample { ..saturated, humidity: Percent.units(humidity) }.condensation_point()
+        <= highest
+    }
+  }
+}
+
 test "a refusal names the input" {
   expect check([], [], now: Int.max_value()) fails BadInput { input: :now, fault: :bad_time }
   expect check([], [], coated_at: Int.min_value()) fails BadInput {

@@ -114,3 +114,22 @@ test "a reading in the future that's also impossible is refused as impossible" {
   records.readings[3] = reading
   records.expect_refusal(BadInput { input: :reading(3), fault })
 }
+
+test "readings from a dead humidity sensor are refused, and keep their heat if passed as 100%" {
+  var records = hot_spell()
+  for edit reading in records.readings[5..10] { reading.humidity = 0 }
+  records.expect_refusal(BadInput { input: :reading(5), fault: :bad_humidity })
+
+  for edit reading in records.readings[5..10] { reading.humidity = 100 }
+  found = records.planned()
+  expect found.verdict == :sand_first and found.latest == 450 and found.hot_minutes == 210
+}
+
+test "fog that reads over 100% is refused, and still closes the window if passed as 100%" {
+  fog = Sample { ..sample(800), humidity: 100.4 }
+  var records = Records { now: 800, readings: hourly(0, 780) + [fog], forecast: hourly(840, 2400) }
+  records.expect_refusal(BadInput { input: :reading(14), fault: :bad_humidity })
+
+  records.readings[14].humidity = 100
+  expect records.planned().windows == [Window { start: 840, end: 1920 }]
+}
