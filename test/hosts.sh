@@ -274,6 +274,28 @@ Meadowlark 400 epoxy primer
 dist/mixed.csv:3: expected KIND,TIME,STEEL,AIR,HUMIDITY
 END
 
+# This forecast of damp air leaves no window, whichever way its line ends.
+damp=forecast,2027-09-15T00:00,20.6,20.4,95
+for ending in '\n' '\r\n'; do
+  { head -9 examples/sunny.csv; printf "$damp$ending"; } >dist/damp.csv
+  expect 0 examples/primer.sheet $coat $now dist/damp.csv <<END
+Meadowlark 400 epoxy primer
+
+dist/damp.csv is 100% cured, and has no window in this forecast
+  ready at    2027-09-14T19:54
+  sand from   2027-09-15T08:06
+END
+done
+
+# With no line end, nobody can tell 9% from the start of 95%. The other section is still reported.
+cut_short="the last line has no line end, so the file may be cut short"
+dist/next_coat examples/primer.sheet $coat $now examples/shaded.csv >dist/shaded
+for line in ${damp%5} $damp; do
+  { head -9 examples/sunny.csv; printf '%s' $line; } >dist/cut.csv
+  { cat dist/shaded; echo "dist/cut.csv:10: $cut_short"; } >dist/wanted
+  expect 1 examples/primer.sheet $coat $now dist/cut.csv examples/shaded.csv <dist/wanted
+done
+
 # A report that couldn't be written, as on a full disk, isn't a success.
 code=0
 dist/next_coat examples/primer.sheet $coat $now examples/sunny.csv 1</dev/null 2>dist/stderr || code=$?
