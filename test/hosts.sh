@@ -296,6 +296,27 @@ for line in ${damp%5} $damp; do
   expect 1 examples/primer.sheet $coat $now dist/cut.csv examples/shaded.csv <dist/wanted
 done
 
+# Wherever a file is cut, in whatever kind of line, it's refused at that line. A cut between lines
+# can't be noticed, and neither can one that leaves nothing.
+for ending in '\n' '\r\n'; do
+  printf "%s$ending" "# North" "reading,$now,20,20,50" "" " " $damp "# End" >dist/whole.csv
+  for size in $(seq 0 "$(wc -c <dist/whole.csv)"); do
+    head -c "$size" dist/whole.csv >dist/cut.csv
+    if [ -z "$(tail -c 1 dist/cut.csv)" ]; then
+      dist/next_coat examples/primer.sheet $coat $now dist/cut.csv >dist/stdout
+    else
+      expect 1 examples/primer.sheet $coat $now dist/cut.csv <<END
+Meadowlark 400 epoxy primer
+dist/cut.csv:$(($(wc -l <dist/cut.csv) + 1)): $cut_short
+END
+    fi
+  done
+done
+
+# A sheet's last line needs no line end.
+printf '%s' "$(cat examples/primer.sheet)" >dist/unended.sheet
+expect 0 dist/unended.sheet $coat $now examples/shaded.csv <dist/shaded
+
 # A report that couldn't be written, as on a full disk, isn't a success.
 code=0
 dist/next_coat examples/primer.sheet $coat $now examples/sunny.csv 1</dev/null 2>dist/stderr || code=$?
