@@ -29,6 +29,10 @@ The two times are when the last coat went on, and now. They're in UTC, as is the
       sand from   2027-09-18T03:28
       note        180 min have no readings
 
+Each line of a records file has to end with LF or CR LF. If the last doesn't, even a comment, the file
+may be cut short, so that line is refused and only the other sections are reported. **A cut between
+lines can't be noticed.**
+
 ## A whole job
 A window only says that one stroke may go on. For a job, give its minutes and the new paint's sheet:
 
@@ -274,7 +278,8 @@ No input causes an overflow or an index out of range in the library's own code.
   `no_window_yet` and `will_need_sanding`, and how little a rounded wait or drying time loses. Whole
   plans and jobs are compared with a model that goes a minute at a time, on generated weather and
   sheets in either unit or both.
-- The C interface and the small caller, with its rounding of records to tenths, by test/hosts.sh.
+- The C interface and the small caller, by test/hosts.sh. That covers its rounding of records to
+  tenths, and a records file that's cut at every byte.
 
 A sensor that's stuck at a plausible value isn't detected. Running out of memory ends the process,
 unless the call is inside `recoat_TRY`.

@@ -5,6 +5,7 @@
 // With --job, it also prints when a job of that many minutes can start, with NEW_SHEET's paint.
 // Times are UTC, as in 2027-09-14T15:00. Each line of a section's file is a comment, or
 // `reading` or `forecast`, and then a time, the steel's and the air's degrees C, and the humidity.
+// Every line has to end with LF, even the last.
 // Numbers are rounded to tenths, the way that makes the steel colder and the air wetter.
 #define _DEFAULT_SOURCE
 #include <inttypes.h>
@@ -105,12 +106,21 @@ static bool read_section(const char *path, Samples *readings, Samples *forecast)
   ssize_t size;
   bool is_ok = true;
   for (long number = 1; is_ok && (size = getline(&line, &capacity, file)) >= 0; number++) {
+    // What's left of a line that was cut may still look like a record, as when 95 becomes 9.
+    if (line[size - 1] != '\n') {
+      fprintf(stderr, "%s:%ld: the last line has no line end, so the file may be cut short\n", path, number);
+      is_ok = false;
+      break;
+    }
+
     // A zero byte would hide the rest of its line, as would a bare CR in a comment.
     size_t end = strcspn(line, "\r\n");
     is_ok = end + strspn(line + end, "\r\n") == (size_t)size && read_line(line, readings, forecast);
     if (!is_ok) fprintf(stderr, "%s:%ld: expected KIND,TIME,STEEL,AIR,HUMIDITY\n", path, number);
   }
-  if (ferror(file)) perror(path), is_ok = false;
+
+  // getline also stops at a line that doesn't fit in memory, and ferror may not show that.
+  if (ferror(file) || (is_ok && !feof(file))) perror(path), is_ok = false;
   free(line);
   fclose(file);
   return is_ok;
