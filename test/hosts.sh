@@ -317,6 +317,23 @@ done
 printf '%s' "$(cat examples/primer.sheet)" >dist/unended.sheet
 expect 0 dist/unended.sheet $coat $now examples/shaded.csv <dist/shaded
 
+# A warning of fog is heeded if its year is whole, and refused if it isn't.
+with_fog_in() { sed "10i forecast,$1-09-14T22:00,20,20,99" examples/sunny.csv >dist/fog.csv; }
+with_fog_in 2027
+dist/next_coat examples/primer.sheet $coat $now dist/fog.csv >dist/stdout
+[ "$(grep -m 1 '^  window' dist/stdout)" = "  window      2027-09-15T00:00 to 2027-09-15T03:00" ]
+
+for year in 27 207 -27 0027; do
+  with_fog_in $year
+  expect 1 examples/primer.sheet $coat $now dist/fog.csv <<END
+Meadowlark 400 epoxy primer
+dist/fog.csv:10: expected KIND,TIME,STEEL,AIR,HUMIDITY
+END
+done
+
+expect 2 examples/primer.sheet 27-09-14T15:00 $now examples/sunny.csv <dist/usage
+expect 2 examples/primer.sheet $coat 27-09-14T15:00 examples/sunny.csv <dist/usage
+
 # A report that couldn't be written, as on a full disk, isn't a success.
 code=0
 dist/next_coat examples/primer.sheet $coat $now examples/sunny.csv 1</dev/null 2>dist/stderr || code=$?
