@@ -334,6 +334,35 @@ done
 expect 2 examples/primer.sheet 27-09-14T15:00 $now examples/sunny.csv <dist/usage
 expect 2 examples/primer.sheet $coat 27-09-14T15:00 examples/sunny.csv <dist/usage
 
+# Expects a time to be refused wherever it's given: in either kind of record, as the coat's, or as now.
+expect_bad_time() {
+  for kind in reading forecast; do
+    echo "$kind,$1,20,20,50" >dist/time.csv
+    expect 1 examples/primer.sheet $coat $now dist/time.csv <<END
+Meadowlark 400 epoxy primer
+dist/time.csv:1: expected KIND,TIME,STEEL,AIR,HUMIDITY
+END
+  done
+  expect 2 examples/primer.sheet "$1" $now examples/sunny.csv <dist/usage
+  expect 2 --job 180 $job "$1" examples/sunny.csv <dist/usage
+}
+
+# A time is refused if any run of its characters is missing.
+for first in $(seq 1 ${#now}); do
+  for last in $(seq "$first" ${#now}); do
+    expect_bad_time "$(echo $now | cut --complement -c "$first-$last")"
+  done
+done
+
+# A year is just four digits, from 1000 to 9999.
+for year in 0 999 0000 0999 -1 -999 -2027 +999 +2027 " 999" " 2027" 02027 10000 20270; do
+  expect_bad_time "$year-09-14T21:00"
+done
+for time in 1000-01-01T00:00 9999-12-31T23:59; do
+  printf '%s\n' "reading,$time,20,20,50" "forecast,$time,20,20,50" >dist/time.csv
+  dist/next_coat examples/primer.sheet $time $time dist/time.csv >dist/stdout
+done
+
 # A report that couldn't be written, as on a full disk, isn't a success.
 code=0
 dist/next_coat examples/primer.sheet $coat $now examples/sunny.csv 1</dev/null 2>dist/stderr || code=$?
