@@ -22,7 +22,7 @@ None.
 12. A gap never ages more slowly than the heat that was forecast inside it, even once the sensor is
     back.
 13. A reading that's later than now is never blamed on another.
-14. The small caller never plans from part of a line.
+14. The small caller never plans from part of a line, or part of a year.
 
 ## Other rules
 - Waits between two rows aren't interpolated. The minimum wait is the colder row's, and the maximum

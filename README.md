@@ -33,6 +33,9 @@ Each line of a records file has to end with LF or CR LF. If the last doesn't, ev
 may be cut short, so that line is refused and only the other sections are reported. **A cut between
 lines can't be noticed.**
 
+A year has to be four digits, from 1000 to 9999, in records and in arguments. **A wrong year of four
+digits may go unnoticed.**
+
 ## A whole job
 A window only says that one stroke may go on. For a job, give its minutes and the new paint's sheet:
 
@@ -279,7 +282,7 @@ No input causes an overflow or an index out of range in the library's own code.
   plans and jobs are compared with a model that goes a minute at a time, on generated weather and
   sheets in either unit or both.
 - The C interface and the small caller, by test/hosts.sh. That covers its rounding of records to
-  tenths, and a records file that's cut at every byte.
+  tenths, a records file that's cut at every byte, and times with characters missing.
 
 A sensor that's stuck at a plausible value isn't detected. Running out of memory ends the process,
 unless the call is inside `recoat_TRY`.

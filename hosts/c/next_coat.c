@@ -51,11 +51,14 @@ static TimeText format_time(int64_t minute) {
 static bool parse_time(const char *text, int64_t *minute) {
   struct tm t = {0};
   int count = sscanf(text, "%4d-%2d-%2dT%2d:%2d", &t.tm_year, &t.tm_mon, &t.tm_mday, &t.tm_hour, &t.tm_min);
+  // A year with digits missing, such as 27, would print the same and so pass the check below.
+  if (count != 5 || t.tm_year < 1000) return false;
+
   t.tm_year -= 1900;
   t.tm_mon -= 1;
   *minute = timegm(&t) / 60;
   // timegm takes February 30 for a day in March, which wouldn't print the same.
-  return count == 5 && strcmp(format_time(*minute).text, text) == 0;
+  return strcmp(format_time(*minute).text, text) == 0;
 }
 
 // A number that's too large becomes the largest there is, for the library to refuse.
