@@ -36,7 +36,8 @@ None.
   hottest of those does. That includes the time before the first record and after the last. A lone
   reading, or a lone point that's still to come, ends one gap and begins another.
 - `hot_minutes` counts just a hot record's own minute of a gap, and only from the coat until the
-  latest time. So a gap can age by the rule of thumb with no warning.
+  latest time. So a hot record from before the coat, or after that time, can age a gap by the rule of
+  thumb with no warning.
 - Records that are lost and leave a gap never help, if they were no hotter than the hottest row.
 - Only `max_spacing` shows that a reading is missing. If its neighbors are within it, they speak for
   that time even if it was worse. A sensor that repeats a plausible value is believed.
@@ -80,6 +81,8 @@ None.
 - A sheet's Fahrenheit is never rounded to a tenth of a degree Celsius. 60 F is between 15.5 C and
   15.6 C, so steel at 15.5 C is colder than that row, steel at 15.6 C is warmer, and a row at either
   isn't a repeat of it. The 18 F steps above the hottest row are counted from just where it is.
+- Only the spellings of a temperature that README.md lists are read, so a sheet can't always be copied
+  as it's printed. Any other gets the message for a temperature that's out of range.
 - A sheet's lines end with LF or CR LF. Any other line break inside a line is refused, even in a
   comment, since it could hide a row.
 - A wait or a drying time has to come to whole minutes.
@@ -95,5 +98,6 @@ None.
   before the latest time, even when too little of the maximum wait is left for the job.
 - If a job's length and some other input are both at fault, the refusal names the length.
 - The small caller rounds the steel down to a tenth, so steel that's less than 0.1 C over a row ages
-  as that row does. The same goes for each 10 C step above the hottest row. A limit in Fahrenheit
-  may lie between two tenths, and then the steel has to reach the higher: 1.7 C for 35 F.
+  as that row does, which can lengthen the maximum wait. The same goes for each 10 C step above the
+  hottest row. A limit in Fahrenheit may lie between two tenths, and then the steel has to reach the
+  higher: 1.7 C for 35 F.

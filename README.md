@@ -59,6 +59,10 @@ limits until its last stroke is dry. Here the night's cold rules out the first w
 Unlike a window's end, the last start is allowed too, and `dry by` is for a job that begins then.
 The longest job is the longest that would have a start, whatever length you asked for.
 
+**A job's verdict doesn't allow for its length or its drying.** It may say that sanding will be needed
+when a longer forecast would bring a start, or only that there's no start yet when too little time is
+left for one.
+
 ## A data sheet
     # A line that begins with # is a comment.
     product: Meadowlark 400 epoxy primer
@@ -73,12 +77,16 @@ All four settings and at least one row are required, in any order. A row gives t
 maximum wait at a temperature of the steel, in `min`, `h` or `d`, and may not wait longer than a
 colder row.
 
-Each temperature, and the margin, may be in `C` or `F`, with or without `°`, so a sheet can be copied
-as it's printed. One sheet may mix the two, and rows are compared by the temperatures that they mean:
+Each temperature, and the margin, may be in `C` or `F`. One sheet may mix the two, and rows are
+compared by the temperatures that they mean:
 
     minimum curing temperature: 35 F
     dew point margin: 5 F
     at 60 F: 6 h to 30 h
+
+Write `60 F`, `60F`, `60 °F` or `60°F`, in upper or lower case, and the same for `C`. **Only those
+spellings are read, so a sheet can't always be copied as it's printed.** `60° F`, `60ºF`, `60℉`, a
+typeset minus sign and a no-break space are all refused.
 
 A temperature is from -100 C to 150 C, or -148 F to 302 F. A margin is from 0.1 C to 150 C, or 0.1 F
 to 270 F, and is a difference, so 9 F is 5 C. Both are to a tenth of a degree, and neither is rounded
@@ -153,10 +161,12 @@ recoat_drop_Job(&job.ok);  // This frees job.ok.plan too, which is the last coat
 ```
 
 - If your sensors are finer than a tenth, round the steel down, and the air and the humidity up, as
-  hosts/c/next_coat.c does. The nearest tenth may be on the wrong side of a limit.
+  hosts/c/next_coat.c does. The nearest tenth may be on the wrong side of a limit. But **rounding the
+  steel down can lengthen the maximum wait,** if it's less than 0.1 C over a row or a 10 C step.
 - Samples that are more than `max_spacing` minutes apart leave a *gap*. Between closer ones, the
   worse of the two stands for the whole time. A gap ages as the hottest row does, or as the hottest
-  record at its ends or forecast inside it, if that's hotter. `hot_minutes` may be 0 even then.
+  record at its ends or forecast inside it, if that's hotter. **A hot record from before the coat can
+  age a gap with no warning,** since `hot_minutes` only counts from the coat until the latest time.
 - **Keep passing old forecast points:** all that are later than the last reading before the coat, or
   all of them if there's no such reading. They can't stand in for readings, but:
   - One that's later than every reading still counts for all that it warns of. Without it, the time

@@ -284,6 +284,11 @@ test "both units have the same freedom of spaces and case" {
   expect read_temperature("{number}{each("° ", "°°", " deg ")}{letter}") fails :bad_temperature
 }
 
+test "other ways of printing a temperature are refused" {
+  printed = each("60° F", "60ºF", "60℉", "20℃", "\u{2212}5 F", "60\u{a0}F")
+  expect read_temperature(printed) fails :bad_temperature
+}
+
 test "rows that are less than a tenth of a degree Celsius apart are kept, in order" {
   rules = with_lines("""
     at 60.1 F: 1 h to 1 d

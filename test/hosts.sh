@@ -249,6 +249,15 @@ sweep 85.1 fit fit unfit 5 85.1 30,0,X
 sweep 100 fit fit refused 5 100 30,0,X
 sweep 0.1 refused fit fit 5 85 30,0,X
 
+# 90 F is 32.22 C. Steel at 32.29 C is over that, but is rounded down and so gets the row's whole wait.
+{ head -5 examples/primer.sheet; echo "at 90 F: 2 h to 10 h"; } >dist/edge.sheet
+sanding_at() {
+  echo "reading,$coat,$1,20,50" >dist/edge.csv
+  dist/next_coat dist/edge.sheet $coat $coat dist/edge.csv | sed -n 's/^  sand from  *//p'
+}
+[ "$(sanding_at 32.29)" = 2027-09-15T01:00 ]
+[ "$(sanding_at 32.3)" = 2027-09-14T20:00 ]
+
 # A logger that loses power may leave zero bytes where the rest of a line was.
 printf 'reading,2027-09-14T20:30,20,20,9\0\0\0reading,%s,10,12,99\n' $now >dist/torn.csv
 expect 1 examples/primer.sheet $coat $now dist/torn.csv <<END

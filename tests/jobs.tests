@@ -125,6 +125,15 @@ test "the starts run out before the window does" {
   expect too_late.longest_job == 0
 }
 
+test "a job's verdict doesn't allow for its length or its drying" {
+  // The forecast reaches the latest time, but ends before the coat could dry.
+  expect job(mild(1980), now: 1740).verdict == :will_need_sanding
+  expect job(mild(2040), now: 1740).verdict == :paint
+
+  // Only two hours of the maximum wait are left for a job of three.
+  expect job(mild(1860), now: 1800).verdict == :no_window_yet
+}
+
 test "a job's length has to be from a minute to a year" {
   length = each(0, -1, 525_601, Int.min_value(), Int.max_value())
   expect job(mild(), length) fails BadInput { input: :length, fault: :bad_length }
