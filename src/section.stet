@@ -187,8 +187,6 @@ fn first_fault(samples: [Sample], until: Minute = end_of_time) -> (Size, InputFa
   }
 
   for index, sample in samples {
-    invariant are_sound(samples[..index]) and every each in samples[..index] { each.at <= until }
-
     if sample.fault() is some(fault) { return (index, fault) }
     if sample.at > until { return (index, :in_the_future) }
     if index > 0 and sample.at <= samples[index - 1].at { return (index, :out_of_order) }

@@ -312,7 +312,6 @@ pub proof fn hottest_record_stands(weather: [Stretch], section: Section, now: In
   claim is_hottest_at(exposure_at(weather, minute).warmest_steel(), section, minute, now)
 
   samples = evidence(section, now)
-  evidence_is_in_order(section, now)
   prove weather.has(stretch_at(weather, minute))
   if weather.find_where(each => each.start <= minute < each.end) is some(at) {
     if weather[at].exposure is :known(_) { known_has_hottest_record(weather[at], section, now, at) }

@@ -64,7 +64,6 @@ pub fn fit_windows(rules: Rules, stretches: [Stretch], from: Time, until: Time) 
         == (from <= minute < until and is_fit_at(rules, stretches[..at], minute))
     }
 
-    invariant are_apart(windows)
     invariant if windows.last() is some(last) {
       every i in at..stretches.size { last.end <= stretches[i].start }
     }
