@@ -377,3 +377,38 @@ code=0
 dist/next_coat examples/primer.sheet $coat $now examples/sunny.csv 1</dev/null 2>dist/stderr || code=$?
 [ "$code" = 1 ] || { echo "next_coat lost its report, and exited with $code"; exit 1; }
 echo "next_coat: couldn't write the report" | diff -u - dist/stderr
+
+# With at most 25% allowed, the air is never dry enough.
+sed 's/85 %/25 %/' examples/primer.sheet >dist/fussy.sheet
+expect 0 dist/fussy.sheet $coat $now examples/sunny.csv <<END
+Meadowlark 400 epoxy primer
+
+examples/sunny.csv is 100% cured, and will need sanding before the weather is fit
+  ready at    2027-09-14T19:54
+  sand from   2027-09-15T21:33
+END
+
+# A refused forecast point is named by its time.
+sed '/^forecast,2027-09-15T09:00/s/93$/101/' examples/sunny.csv >dist/soaked.csv
+expect 1 examples/primer.sheet $coat $now dist/soaked.csv <<END
+Meadowlark 400 epoxy primer
+dist/soaked.csv: forecast for 2027-09-15T09:00: the humidity is outside 0.1 % to 100 %
+END
+
+# A missing setting has no line number.
+sed '/^dew point margin/d' examples/primer.sheet >dist/no_margin.sheet
+expect 1 dist/no_margin.sheet $coat $now examples/sunny.csv <<'END'
+dist/no_margin.sheet: the sheet has no `dew point margin`
+END
+
+# A missing file doesn't stop the section after it.
+expect 1 examples/primer.sheet $coat $now dist/missing.csv examples/sunny.csv <<END
+Meadowlark 400 epoxy primer
+
+examples/sunny.csv is 100% cured, and may be painted in these windows
+  window      2027-09-14T21:00 to 2027-09-15T03:00
+  window      2027-09-15T15:00 to 2027-09-15T21:33
+  ready at    2027-09-14T19:54
+  sand from   2027-09-15T21:33
+dist/missing.csv: No such file or directory
+END

@@ -133,3 +133,16 @@ test "fog that reads over 100% is refused, and still closes the window if passed
   records.readings[14].humidity = 100
   expect records.planned().windows == [Window { start: 840, end: 1920 }]
 }
+
+test "a bad reading is named before a bad forecast point" {
+  var records = Records { now: 120, readings: hourly(0, 120), forecast: [sample(180)] }
+  records.readings[2].humidity = 0
+  records.forecast[0].humidity = 0
+  records.expect_refusal(BadInput { input: :reading(2), fault: :bad_humidity })
+}
+
+test "damp weather puts off the next coat, but doesn't slow the last one" {
+  fog = hourly(0, 240).map(point => Sample { ..point, humidity: 100 })
+  found = Records { now: 0, readings: fog[..1], forecast: fog[1..] + hourly(300, 2400) }.planned()
+  expect found.earliest == 120 and found.windows == [Window { start: 300, end: 1920 }]
+}

@@ -155,3 +155,27 @@ test "with no forecast there's no start" {
   found = job(each(mild(600), []), now: 600)
   expect found.starts.is_empty() and found.longest_job == 0 and found.verdict == :no_window_yet
 }
+
+test "the longest job may be longer than any that can be asked for" {
+  paint = sheet.compile("""
+    product: Lasting paint
+    minimum curing temperature: 5 C
+    maximum humidity: 85 %
+    dew point margin: 3 C
+    at 40 C: 2 h to unlimited
+    """)
+  readings = [Sample { at: 0, steel: 40, air: 25, humidity: 40 }]
+  forecast = [Sample { ..readings[0], at: 600_000 }]
+  section = Section {
+    coated_at: 0,
+    readings: Series { samples: readings, max_spacing: 60 },
+    forecast: Series { samples: forecast, max_spacing: 600_000 },
+  }
+
+  found = plan_job(paint, section, 0, paint, 525_600)
+  expect found.starts == [span(120, 74_280, 600_000)] and found.longest_job == 599_760
+  expect plan_job(paint, section, 0, paint, 599_760) fails BadInput {
+    input: :length,
+    fault: :bad_length,
+  }
+}
