@@ -38,7 +38,12 @@ pub proof fn windows_keep_to_the_sheet(rules: Rules, section: Section, now: Int,
 }
 
 // A record at least this hot speaks for the minute.
-pub spec fn reaches(steel: SheetTemperature, section: Section, now: Int, minute: Int) -> Bool {
+pub spec fn has_record_as_hot_as(
+  steel: SheetTemperature,
+  section: Section,
+  now: Int,
+  minute: Int,
+) -> Bool {
   any record in section.readings.samples + section.forecast.samples {
     section.speaks_for(record, minute, now) and in_fahrenheit(record.steel) >= steel
   }
@@ -58,7 +63,7 @@ pub proof fn no_minute_ages_too_slowly(
       and max_wait_at(rules, steel) is some(wait) {
     exposure = exposure_at(weather, minute)
     is_assumed = exposure is :gap(_) and steel <= rules.hottest_row().steel
-    if reaches(steel, section, now, minute) or is_assumed {
+    if has_record_as_hot_as(steel, section, now, minute) or is_assumed {
       fastest_aging(rules, exposure) * wait >= whole_wait
     }
   }
@@ -81,7 +86,7 @@ pub proof fn heat_ends_the_windows(
 ) {
   require section.makes_sense(now) and section.coated_at <= from and until <= end_of_time
   require max_wait_at(rules, steel) is some(wait) and until - from > wait
-  require every minute in from..until { reaches(steel, section, now, minute) }
+  require every minute in from..until { has_record_as_hot_as(steel, section, now, minute) }
   claim if plan(rules, section, now) returns found {
     every minute: Int {
       if covers(found.windows, minute) { minute < until - 1 }

@@ -53,7 +53,7 @@ fn stretch_before(
   start = if index == 0 { -end_of_time } else { samples[index - 1].at }
   end = if index == samples.size { end_of_time } else { samples[index].at }
   ends = samples[max(0, index - 1)..min(index + 1, samples.size)]
-  if ends.size == 2 and between(ends[0], ends[1], section, now) is some(known) {
+  if ends.size == 2 and between(ends[0], ends[1], come_due, section, now) is some(known) {
     return Stretch { start, end, exposure: :known(known) }
   }
 
@@ -63,57 +63,58 @@ fn stretch_before(
   Stretch { start, end, exposure: :gap(hottest) }
 }
 
-// Returns the samples from one time through another.
-fn during(samples: [Sample], start: Time, end: Time) -> [Sample] {
-  proved require are_sound(samples)
-  claim every sample: Sample {
-    result.has(sample) == (samples.has(sample) and start <= sample.at <= end)
-  }
-
-  rest = samples[samples.partition_point(sample => sample.at < start)..]
-  rest[..rest.partition_point(sample => sample.at <= end)]
-}
-
-fn hottest_steel(records: [Sample]) -> Temperature? {
-  proved require every record in records { record.is_possible() }
-  claim every record in records { result is some(steel) and record.steel <= steel }
-  claim if result is some(steel) {
-    any record in records { record.steel == steel }
-  }
-
-  (try records.max_by(record => record.steel)).steel
-}
-
-// Returns whether neighboring samples at these times are close enough to speak for what's between.
-// From the last reading to the forecast, the past and the future each have to meet their own limit.
-fn is_bridged(section: Section, now: Time, start: Time, end: Time) -> Bool {
-  min(end, now) - start <= section.readings.max_spacing
-    and end - max(start, now) <= section.forecast.max_spacing
-}
-
-// Returns whether any of these records is near enough to a later time, by either spacing.
-fn reaches(records: [Sample], section: Section, end: Time) -> Bool {
-  proved require every record in records { record.is_possible() }
-
-  spacing = max(section.readings.max_spacing, section.forecast.max_spacing)
-  records.any(record => end - record.at <= spacing)
-}
-
-// Nobody knows when the weather changed between two samples, so the worse one stands for it all.
-// A forecast point that has come due since the last reading is the newest word on the weather. It
-// can't stand in for a reading, but what it warns of still counts. Returns none for a gap.
-fn between(before: Sample, after: Sample, section: Section, now: Time) -> Conditions? {
+// Returns the weather between two neighboring samples, or none if they leave a gap. Nobody knows
+// when the weather changed, so the worse one stands for it all.
+fn between(
+  before: Sample,
+  after: Sample,
+  come_due: [Sample],
+  section: Section,
+  now: Time,
+) -> Conditions? {
+  proved require section.makes_sense(now) and come_due == section.come_due(now)
   proved require before.is_possible() and after.is_possible() and before.at < after.at
-  proved require section.makes_sense(now)
+  proved require if before.at <= now < after.at { section.readings.samples.last() == before }
   claim is_weather_between(result, before, after, section, now)
 
-  if not is_bridged(section, now, before.at, after.at) { return none }
-  if not before.at <= now < after.at { return worst_of([before, after]) }
+  if before.at <= now < after.at {
+    return across_the_present(before, after, come_due, section, now)
+  }
 
-  // The two spacings don't add up, or a hole in the forecast would close as now moved into it.
-  come_due = section.forecast.samples.filter(point => before.at < point.at <= now)
-  if not reaches([before] + come_due, section, after.at) { return none }
-  worst_of([before, after] + come_due)
+  series = if after.at <= now { section.readings } else { section.forecast }
+  if after.at - before.at > series.max_spacing { return none }
+  worst_of([before, after])
+}
+
+// Returns the weather from the last reading to the next forecast point, or none if they aren't
+// joined. A point that has come due between them is the newest word on the weather. It can't stand
+// in for a reading, but what it warns of still counts.
+fn across_the_present(
+  reading: Sample,
+  next: Sample,
+  come_due: [Sample],
+  section: Section,
+  now: Time,
+) -> Conditions? {
+  proved require section.makes_sense(now) and come_due == section.come_due(now)
+  proved require section.readings.samples.last() == reading and next.is_possible() and now < next.at
+  claim is_weather_between(result, reading, next, section, now)
+
+  inside = during(come_due, reading.at, next.at)
+  spec since_reading =
+    section.forecast.samples.filter(point => reading.at < point.at <= now < next.at)
+
+  // No reading can overrule a point that's later than the last one.
+  prove every point in inside { since_reading.has(point) }
+  prove every point in since_reading { inside.has(point) }
+
+  // The past and the future each have to meet their own spacing. But the two don't add up, or a
+  // hole in the forecast would close as now moved into it.
+  newest = inside.last() else reading
+  is_joined = now - reading.at <= section.readings.max_spacing
+    and next.at - now <= section.forecast.max_spacing
+    and next.at - newest.at <= max(section.readings.max_spacing, section.forecast.max_spacing)
+  if is_joined { worst_of([reading, next] + inside) } else { none }
 }
 
 fn worst_of(samples: [Sample]) -> Conditions {
@@ -145,6 +146,28 @@ fn worst_of(samples: [Sample]) -> Conditions {
   }
 
   worst
+}
+
+fn hottest_steel(records: [Sample]) -> Temperature? {
+  proved require every record in records { record.is_possible() }
+  claim every record in records { result is some(steel) and record.steel <= steel }
+  claim if result is some(steel) {
+    any record in records { record.steel == steel }
+  }
+
+  (try records.max_by(record => record.steel)).steel
+}
+
+// Returns the samples from one time through another.
+fn during(samples: [Sample], start: Time, end: Time) -> [Sample] {
+  proved require are_sound(samples)
+  claim are_sound(result)
+  claim every sample: Sample {
+    result.has(sample) == (samples.has(sample) and start <= sample.at <= end)
+  }
+
+  rest = samples[samples.partition_point(sample => sample.at < start)..]
+  rest[..rest.partition_point(sample => sample.at <= end)]
 }
 
 // Returns the stretch that a minute is in.

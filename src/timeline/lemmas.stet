@@ -87,9 +87,9 @@ proof fn stretch_has_records_around(
 
   // Across the present, a point that has come due may be one of the two.
   if b.at - a.at > spacing {
-    come_due = section.forecast.samples.filter(point => a.at < point.at <= now < b.at)
-    prove any point in come_due { b.at - point.at <= spacing }
-    if come_due.first_where(point => b.at - point.at <= spacing) is some(point) {
+    since_reading = section.forecast.samples.filter(point => a.at < point.at <= now < b.at)
+    prove any point in since_reading { b.at - point.at <= spacing }
+    if since_reading.first_where(point => b.at - point.at <= spacing) is some(point) {
       prove records.has(point)
       prove a.at <= minute < point.at <= a.at + spacing or point.at <= minute < b.at
     }

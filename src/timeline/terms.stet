@@ -56,7 +56,7 @@ pub spec fn is_weather_between(
 ) -> Bool {
   opaque
 
-  come_due = section.forecast.samples.filter(point => a.at < point.at <= now < b.at)
+  since_reading = section.forecast.samples.filter(point => a.at < point.at <= now < b.at)
   is_close = if b.at <= now {
     b.at - a.at <= section.readings.max_spacing
   } else if a.at > now {
@@ -64,13 +64,13 @@ pub spec fn is_weather_between(
   } else {
     now - a.at <= section.readings.max_spacing
       and b.at - now <= section.forecast.max_spacing
-      and any record in [a] + come_due {
+      and any record in [a] + since_reading {
         b.at - record.at <= max(section.readings.max_spacing, section.forecast.max_spacing)
       }
   }
 
   known = conditions else return not is_close
-  is_close and is_worst_of(known, [a, b] + come_due)
+  is_close and is_worst_of(known, [a, b] + since_reading)
 }
 
 pub spec fn is_worst_of(known: Conditions, samples: [Sample]) -> Bool {
