@@ -2,7 +2,8 @@
 
 import ../recoat { Plan, plan, plan_job }
 import ../src/section { Sample, Section, Series }
-import ../src/sheet { BadSheet }
+import ../src/sheet
+import ../src/sheet_faults { BadSheet }
 import ../src/starts { StartSpan }
 import ../src/units { Celsius, Percent }
 import ../src/windows { Window }
