@@ -3,7 +3,8 @@
 
 import ./rules { Margin }
 import ./units {
-  Celsius, Fahrenheit, SheetTemperature, fahrenheit, fahrenheit_difference, in_fahrenheit,
+  Celsius, Fahrenheit, SheetTemperature, Temperature, fahrenheit, fahrenheit_difference,
+  in_fahrenheit,
 }
 
 pub table Scale | letter: Str {
@@ -17,15 +18,14 @@ pub type Tenths = Decimal(1)
 pub data Degrees { number: Tenths, scale: Scale }
 
 pub fn Degrees.as_temperature(self) -> SheetTemperature? {
-  // Both units have the same range, and nothing is rounded.
+  // Both units have the same range, and nothing is rounded. The claims here spell out the ranges
+  // that README.md promises, so that they'd catch a slip in the types that the code goes by.
   claim (result is not none) == (-100 * 90 <= @ninetieths(zero: 32) <= 150 * 90)
   claim if result is some(kept) { (kept - 32).units == 2 * @ninetieths(zero: 32) }
 
-  tenths = @number.units
   match @scale {
-    :celsius if -100 <= @number <= 150 => fahrenheit(Celsius.units(tenths))
-    :fahrenheit if -148 <= @number <= 302 => Fahrenheit.units(10 * tenths)
-    else => none
+    :celsius => fahrenheit(try as_celsius(@number))
+    :fahrenheit => SheetTemperature.of(try as_fahrenheit(@number))
   }
 }
 
@@ -33,12 +33,18 @@ pub fn Degrees.as_margin(self) -> Margin? {
   claim (result is not none) == (0 < @ninetieths(zero: 0) <= 150 * 90)
   claim if result is some(kept) { kept.units == 2 * @ninetieths(zero: 0) }
 
-  tenths = @number.units
   match @scale {
-    :celsius if 0 < @number <= 150 => fahrenheit_difference(Celsius.units(tenths))
-    :fahrenheit if 0 < @number <= 270 => Fahrenheit.units(10 * tenths)
-    else => none
+    :celsius => Margin.of(fahrenheit_difference(try as_celsius(@number)))
+    :fahrenheit => Margin.of(try as_fahrenheit(@number))
   }
+}
+
+// No number in Celsius may be outside a temperature's range, whatever it's for.
+fn as_celsius(number: Tenths) -> Temperature? { Temperature.of(Celsius.units(number.units)) }
+
+// Gives a number of degrees Fahrenheit a second decimal place. It's none if that would overflow.
+fn as_fahrenheit(number: Tenths) -> Fahrenheit? {
+  Fahrenheit.units(try number.units.checked_mul(10))
 }
 
 // What it means, in ninetieths of a degree Celsius: 9 degrees Fahrenheit are 5 degrees Celsius.
