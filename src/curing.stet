@@ -128,38 +128,6 @@ pub proof fn only_warm_time_cures(rules: Rules, weather: [Stretch], from: Int, u
   }
 }
 
-// If any stretches become gaps, the coat is ready no sooner. It needs sanding no later either, if
-// each gap still has any heat that was beyond the sheet.
-pub proof fn gaps_never_help(
-  rules: Rules,
-  full: [Stretch],
-  patchy: [Stretch],
-  from: Int,
-  until: Int,
-) {
-  require patchy.size == full.size
-  require every i in 0..full.size {
-    patchy[i] == full[i]
-      or (patchy[i].exposure is :gap(_)
-        and patchy[i] == Stretch { ..full[i], exposure: patchy[i].exposure })
-  }
-
-  spec keeps_heat = every i in 0..full.size {
-    patchy[i] == full[i] or is_gap_over(rules, patchy[i].exposure, full[i].exposure)
-  }
-
-  claim cured(rules, patchy, from, until) <= cured(rules, full, from, until)
-  claim if keeps_heat {
-    aged(rules, patchy, from, until) >= aged(rules, full, from, until)
-  }
-
-  if full.last() is some(last) {
-    gaps_never_help(rules, full[..full.size - 1], patchy[..full.size - 1], from, until)
-    guessed = patchy[full.size - 1].exposure
-    if guessed is :gap(_) { gap_is_the_worst_case(rules, guessed, last.exposure) }
-  }
-}
-
 // A longer time never dries the paint less.
 pub proof fn longer_dries_more(
   rules: Rules,
@@ -227,7 +195,9 @@ pub spec fn gaps_keep_heat(rules: Rules, patchy: [Stretch], full: [Stretch]) -> 
   }
 }
 
-// The same holds if a gap takes the place of several stretches, as when readings go missing.
+// If gaps take the place of any stretches, as when readings go missing, the coat is ready no
+// sooner. It needs sanding no later either, if each gap still has any heat that was beyond the
+// sheet.
 pub proof fn knowing_less_never_helps(
   rules: Rules,
   full: [Stretch],
