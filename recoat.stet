@@ -142,7 +142,7 @@ export fn plan(rules: Rules, section: Section, now: Minute) -> Plan fails BadInp
   // If any record between the coat and the latest time is hotter than the sheet, the plan says so.
   claim if succeeds {
     every sample: Sample {
-      if section.is_current(sample)
+      if section.has_standing_record(sample)
           and section.coated_at <= sample.at < (result.latest else end_of_time)
           and every row in rules.rows { in_fahrenheit(sample.steel) > row.steel } {
         result.hot_minutes > 0
@@ -219,7 +219,7 @@ export fn plan_job(
     }
   }
 
-  claim if succeeds { starts.are_in_order(result.starts) }
+  claim if succeeds { starts.spans_are_apart(result.starts) }
   claim if succeeds {
     every span in result.starts {
       has_dry_time(span, new_paint, timeline.stretches(section, now), length)
@@ -284,7 +284,7 @@ fn minutes_over(limit: Fahrenheit, section: Section, weather: [Stretch], deadlin
   proved require -end_of_time <= section.coated_at <= end_of_time
   proved require are_sound(section.readings.samples) and are_sound(section.forecast.samples)
   claim every sample: Sample {
-    if section.is_current(sample)
+    if section.has_standing_record(sample)
         and section.coated_at <= sample.at < deadline
         and in_fahrenheit(sample.steel) > limit {
       result > 0
@@ -295,7 +295,7 @@ fn minutes_over(limit: Fahrenheit, section: Section, weather: [Stretch], deadlin
   in_stretches = count_minutes(weather, coated_at, deadline, each => is_over(limit, each))
 
   // Even in a gap, a record speaks for its own minute.
-  records = section.records_over(limit)
+  records = section.records_hotter_than(limit)
   var in_gaps = 0
   for at, record in records {
     invariant 0 <= in_gaps <= at and every each in records[..at] {

@@ -1,11 +1,11 @@
 // Follows a coat through the weather, as it dries and as its minimum and maximum waits pass.
 
-import ./progress { Run, total }
+import ./progress { Run, runs_are_in_order, total }
 import ./rules {
   Rules, coldest_row_ages_slowest, fastest_aging, gap_is_the_worst_case, hottest_row_cures_fastest,
   hottest_row_dries_fastest, is_gap_over, slowest_curing, slowest_drying, whole_wait,
 }
-import ./timeline { Stretch, are_in_order, cover_all_time, exposure_at }
+import ./timeline { Stretch, cover_all_time, exposure_at, stretches_are_in_order }
 import ./units { Time, end_of_time, in_fahrenheit }
 
 // How much of the minimum wait passes between two times, at the least.
@@ -31,7 +31,7 @@ pub spec fn has_come(time: Int?, minute: Int) -> Bool { time is some(at) and at 
 
 // Returns the first minute that begins with the minimum wait over.
 pub fn earliest_time(rules: Rules, weather: [Stretch], coated_at: Time) -> Time? {
-  proved require are_in_order(weather)
+  proved require stretches_are_in_order(weather)
   claim every minute: Time {
     has_come(result, minute) == (cured(rules, weather, coated_at, minute) >= whole_wait)
   }
@@ -41,7 +41,7 @@ pub fn earliest_time(rules: Rules, weather: [Stretch], coated_at: Time) -> Time?
 
 // Returns the first minute that ends with more than the maximum wait used up.
 pub fn latest_time(rules: Rules, weather: [Stretch], coated_at: Time) -> Time? {
-  proved require are_in_order(weather)
+  proved require stretches_are_in_order(weather)
   claim every minute: Time {
     has_come(result, minute) == (aged(rules, weather, coated_at, minute + 1) > whole_wait)
   }
@@ -52,7 +52,7 @@ pub fn latest_time(rules: Rules, weather: [Stretch], coated_at: Time) -> Time? {
 
 // Returns how much of the minimum wait has passed by now, rounded down and at most 100.
 pub fn cured_percent(rules: Rules, weather: [Stretch], coated_at: Time, now: Time) -> Int {
-  proved require are_in_order(weather)
+  proved require stretches_are_in_order(weather)
   claim 0 <= result <= 100
   claim (result == 100) == (cured(rules, weather, coated_at, now) >= whole_wait)
 
@@ -61,8 +61,8 @@ pub fn cured_percent(rules: Rules, weather: [Stretch], coated_at: Time, now: Tim
 }
 
 fn curing_runs(rules: Rules, weather: [Stretch]) -> List<Run> {
-  proved require are_in_order(weather)
-  claim progress.are_in_order(result)
+  proved require stretches_are_in_order(weather)
+  claim runs_are_in_order(result)
   claim every from: Int, until: Int {
     total(result, from, until) == cured(rules, weather, from, until)
   }
@@ -75,8 +75,8 @@ fn curing_runs(rules: Rules, weather: [Stretch]) -> List<Run> {
 }
 
 fn aging_runs(rules: Rules, weather: [Stretch]) -> List<Run> {
-  proved require are_in_order(weather)
-  claim progress.are_in_order(result)
+  proved require stretches_are_in_order(weather)
+  claim runs_are_in_order(result)
   claim every from: Int, until: Int {
     total(result, from, until) == aged(rules, weather, from, until)
   }
@@ -90,7 +90,7 @@ fn aging_runs(rules: Rules, weather: [Stretch]) -> List<Run> {
 
 pub fn drying_runs(rules: Rules, weather: [Stretch]) -> List<Run> {
   proved require cover_all_time(weather)
-  claim progress.are_in_order(result) and every run in result { run.start <= run.end }
+  claim runs_are_in_order(result) and every run in result { run.start <= run.end }
   claim every from: Int, until: Int {
     total(result, from, until) == dried(rules, weather, from, until)
   }
@@ -148,7 +148,7 @@ pub proof fn longer_dries_more(
 
 // No weather dries a coat faster than the hottest row does.
 pub proof fn drying_keeps_to_the_sheet(rules: Rules, weather: [Stretch], from: Int, until: Int) {
-  require are_in_order(weather) and every each in weather { each.start <= each.end }
+  require stretches_are_in_order(weather) and every each in weather { each.start <= each.end }
   claim dried(rules, weather, from, until) * rules.hottest_row().drying_time()
     <= max(0, min(until, weather.last()?.end else from) - from) * whole_wait
 
@@ -160,7 +160,7 @@ pub proof fn drying_keeps_to_the_sheet(rules: Rules, weather: [Stretch], from: I
 
 // Each minute adds what its own weather does, wherever the stretches begin and end.
 proof fn one_more_minute(rules: Rules, weather: [Stretch], from: Int, minute: Int) {
-  require are_in_order(weather) and every each in weather { each.start <= each.end }
+  require stretches_are_in_order(weather) and every each in weather { each.start <= each.end }
 
   spec is_counted = minute >= from and any each in weather { each.start <= minute < each.end }
   spec exposure = exposure_at(weather, minute)

@@ -10,7 +10,7 @@ pub spec fn total(runs: [Run], from: Int, until: Int) -> Int {
   runs.sum(run => run.rate * max(0, min(run.end, until) - max(run.start, from)))
 }
 
-pub spec fn are_in_order(runs: [Run]) -> Bool {
+pub spec fn runs_are_in_order(runs: [Run]) -> Bool {
   every j in 0..runs.size {
     every i in 0..j { runs[i].end <= runs[j].start }
   }
@@ -18,7 +18,7 @@ pub spec fn are_in_order(runs: [Run]) -> Bool {
 
 // Returns the progress that's made from `from` up to `until`.
 pub fn made(runs: [Run], from: Time, until: Time) -> i128 {
-  proved require are_in_order(runs)
+  proved require runs_are_in_order(runs)
   claim result == total(runs, from, until)
 
   var sum: i128 = 0
@@ -35,7 +35,7 @@ pub fn made(runs: [Run], from: Time, until: Time) -> i128 {
 // Returns the first time at which the progress since `from` is at least `goal`.
 pub fn time_of_reaching(runs: [Run], from: Time, goal: Int) -> Time? {
   require goal > 0
-  proved require are_in_order(runs)
+  proved require runs_are_in_order(runs)
   claim every until: Int {
     (total(runs, from, until) >= goal) == (result is some(time) and time <= until)
   }
@@ -58,7 +58,7 @@ pub fn time_of_reaching(runs: [Run], from: Time, goal: Int) -> Time? {
 // Keeps the progress that's made before each run, so that a question about any span of time takes a
 // binary search, however many runs the span has.
 pub type Tally { pub readonly runs: List<Run>, before: List<i128> }
-  claim are_in_order(@runs) and every run in @runs { run.start <= run.end }
+  claim runs_are_in_order(@runs) and every run in @runs { run.start <= run.end }
   claim @before.size == @runs.size + 1
   claim every at in 0..@before.size {
     0 <= @before[at] <= most_progress
@@ -68,7 +68,7 @@ pub type Tally { pub readonly runs: List<Run>, before: List<i128> }
 const most_progress: i128 = i128(whole_wait) * 2 * end_of_time
 
 pub fn Tally.new(take runs: List<Run>) -> Tally {
-  proved require are_in_order(runs) and every run in runs { run.start <= run.end }
+  proved require runs_are_in_order(runs) and every run in runs { run.start <= run.end }
   claim result.runs == runs
 
   var before = List<i128>(), sum: i128 = 0

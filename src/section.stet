@@ -124,8 +124,8 @@ pub spec fn Section.is_first_fault(self, bad: BadInput, now: Int) -> Bool {
   }
 }
 
-// The sample is a reading, or a forecast point that no reading has overruled.
-pub spec fn Section.is_current(self, sample: Sample) -> Bool {
+// The sample is a reading, or a forecast point that no reading has overruled, however old it is.
+pub spec fn Section.has_standing_record(self, sample: Sample) -> Bool {
   @readings.samples.has(sample) or (@forecast.samples.has(sample) and not @is_measured(sample.at))
 }
 
@@ -142,7 +142,7 @@ pub spec fn Section.is_measured(self, minute: Int) -> Bool {
 // The sample is one of the section's records, and nothing nearer to the minute takes its place.
 // Only a reading, or a forecast point that's still to come, can take another's place.
 pub spec fn Section.speaks_for(self, sample: Sample, minute: Int, now: Int) -> Bool {
-  @is_current(sample)
+  @has_standing_record(sample)
     and (every reading in @readings.samples { not is_nearer(reading, sample, minute) })
     and every point in @forecast.samples { point.at <= now or not is_nearer(point, sample, minute) }
 }
@@ -204,10 +204,10 @@ fn Sample.fault(self) -> InputFault? {
 fn is_time(minute: Minute) -> Bool { Time.of(minute) is not none }
 
 // Returns the records whose steel is hotter than the limit, apart from any that are overruled.
-pub fn Section.records_over(self, limit: Fahrenheit) -> List<Sample> {
+pub fn Section.records_hotter_than(self, limit: Fahrenheit) -> List<Sample> {
   proved require are_sound(@readings.samples) and are_sound(@forecast.samples)
   claim every sample: Sample {
-    if @is_current(sample) and in_fahrenheit(sample.steel) > limit { result.has(sample) }
+    if @has_standing_record(sample) and in_fahrenheit(sample.steel) > limit { result.has(sample) }
   }
 
   var records = @readings.samples.filter(reading => fahrenheit(reading.steel) > limit)

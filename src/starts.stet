@@ -54,7 +54,7 @@ pub spec fn has_dry_time(span: StartSpan, paint: Rules, weather: [Stretch], leng
 }
 
 // They're in order, none is empty, and no two touch.
-pub spec fn are_in_order(spans: [StartSpan]) -> Bool {
+pub spec fn spans_are_apart(spans: [StartSpan]) -> Bool {
   (every span in spans { span.first <= span.last })
     and every i in 1..spans.size { spans[i - 1].last + 1 < spans[i].first }
 }
@@ -75,7 +75,7 @@ pub fn find(open: [Window], paint: Rules, weather: [Stretch], length: JobLength)
     offers(result.spans, start) == can_start(open, paint, weather, start, length)
   }
 
-  claim are_in_order(result.spans)
+  claim spans_are_apart(result.spans)
   claim every span in result.spans { has_dry_time(span, paint, weather, length) }
   claim is_longest(result.longest_job, open, paint, weather)
 

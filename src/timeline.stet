@@ -20,7 +20,7 @@ pub fn stretches(section: Section, now: Time) -> List<Stretch> {
   proved require section.makes_sense(now)
   claim describes(result, section, now)
   claim gaps_have_hottest_records(result, section)
-  claim are_in_order(result)
+  claim stretches_are_in_order(result)
   claim cover_all_time(result)
 
   samples = section.readings.samples + section.forecast.samples.filter(point => point.at > now)
@@ -185,7 +185,7 @@ pub fn count_minutes(
   until: Time,
   counts: pure fn(Exposure) -> Bool,
 ) -> Int {
-  proved require are_in_order(weather)
+  proved require stretches_are_in_order(weather)
   claim 0 <= result <= 2 * end_of_time
   claim every each in weather {
     if counts(each.exposure) and max(each.start, from) < min(each.end, until) { result > 0 }

@@ -47,7 +47,7 @@ pub spec fn suits(limits: Limits, sample: Sample) -> Bool {
 
 // Returns the fit weather from `from` up to `until`, in order. No two windows touch.
 pub fn fit_windows(rules: Rules, stretches: [Stretch], from: Time, until: Time) -> List<Window> {
-  proved require timeline.are_in_order(stretches)
+  proved require timeline.stretches_are_in_order(stretches)
   claim every minute: Int {
     covers(result, minute) == (from <= minute < until and is_fit_at(rules, stretches, minute))
   }

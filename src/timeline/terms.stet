@@ -42,7 +42,7 @@ spec fn has_hottest_record(stretch: Stretch, section: Section) -> Bool {
 }
 
 spec fn touches(record: Sample, stretch: Stretch, section: Section) -> Bool {
-  section.is_current(record) and stretch.start <= record.at <= stretch.end
+  section.has_standing_record(record) and stretch.start <= record.at <= stretch.end
 }
 
 // It's a gap if the samples are too far apart. Otherwise it has the worst of each measurement, from
@@ -89,7 +89,7 @@ pub spec fn allows_for(known: Conditions, sample: Sample) -> Bool {
     and sample.condensation_point() <= known.highest_condensation_point
 }
 
-pub spec fn are_in_order(stretches: [Stretch]) -> Bool {
+pub spec fn stretches_are_in_order(stretches: [Stretch]) -> Bool {
   every j in 0..stretches.size {
     every i in 0..j { stretches[i].end <= stretches[j].start }
   }
@@ -102,7 +102,7 @@ pub spec fn cover_all_time(stretches: [Stretch]) -> Bool {
     and stretches[stretches.size - 1].end == end_of_time
     and (every each in stretches { each.start <= each.end })
     and (every i in 1..stretches.size { stretches[i - 1].end == stretches[i].start })
-    and are_in_order(stretches)
+    and stretches_are_in_order(stretches)
 }
 
 // The weather in one minute.
