@@ -5,12 +5,13 @@
 must only panic explicitly
 
 import ./src/curing { aged, cured, has_come }
-import ./src/rules { Exposure, Rules, whole_wait }
-import ./src/section { BadInput, Sample, Section, are_sound }
+import ./src/heat
+import ./src/rules { Rules, whole_wait }
+import ./src/section { BadInput, Sample, Section }
 import ./src/sheet
 import ./src/starts { StartSpan, can_start, has_dry_time, is_longest, offers }
 import ./src/timeline { Stretch, count_minutes, exposure_at }
-import ./src/units { Fahrenheit, JobLength, Minute, Time, end_of_time, fahrenheit, in_fahrenheit }
+import ./src/units { JobLength, Minute, Time, end_of_time, in_fahrenheit }
 import ./src/windows { Window, covers, fit_windows, is_fit_at, fit_by_every_record, suits }
 
 // For a job, read "start" in place of "window".
@@ -274,43 +275,8 @@ fn plan_in(stretches: [Stretch], rules: Rules, section: Section, now: Time) -> P
     latest,
     cured_percent: curing.cured_percent(rules, stretches, coated_at, now),
     gap_minutes: count_minutes(stretches, coated_at, now, exposure => exposure is :gap(_)),
-    hot_minutes: minutes_over(rules.hottest_row().steel, section, stretches, deadline),
+    hot_minutes: heat.hot_minutes(rules.hottest_row().steel, section, stretches, deadline),
   }
-}
-
-// Counts the minutes from the coat until the deadline when the steel is hotter than the limit.
-fn minutes_over(limit: Fahrenheit, section: Section, weather: [Stretch], deadline: Time) -> Int {
-  proved require timeline.cover_all_time(weather)
-  proved require -end_of_time <= section.coated_at <= end_of_time
-  proved require are_sound(section.readings.samples) and are_sound(section.forecast.samples)
-  claim every sample: Sample {
-    if section.has_standing_record(sample)
-        and section.coated_at <= sample.at < deadline
-        and in_fahrenheit(sample.steel) > limit {
-      result > 0
-    }
-  }
-
-  coated_at = section.coated_at
-  in_stretches = count_minutes(weather, coated_at, deadline, each => is_over(limit, each))
-
-  // Even in a gap, a record speaks for its own minute.
-  records = section.records_hotter_than(limit)
-  var in_gaps = 0
-  for at, record in records {
-    invariant 0 <= in_gaps <= at and every each in records[..at] {
-      if coated_at <= each.at < deadline { in_stretches + in_gaps > 0 }
-    }
-
-    if not coated_at <= record.at < deadline { continue }
-    if not is_over(limit, timeline.stretch_at(weather, record.at).exposure) { in_gaps += 1 }
-  }
-
-  in_stretches + in_gaps
-}
-
-fn is_over(limit: Fahrenheit, exposure: Exposure) -> Bool {
-  exposure is :known(known) and fahrenheit(known.warmest_steel) > limit
 }
 
 fn verdict_for(can_paint: Bool, latest: Minute?, now: Minute, weather: [Stretch]) -> Verdict {
