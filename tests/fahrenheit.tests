@@ -1,64 +1,41 @@
-// Sheets in Fahrenheit, on the owner's cases and a few more. Times are minutes.
+// Plans, jobs and refusals for sheets in Fahrenheit.
 
-import ../recoat { Plan, plan, plan_job }
-import ../src/section { Sample, Section, Series }
+import ../recoat { Plan }
 import ../src/sheet
 import ../src/sheet_faults { BadSheet }
-import ../src/starts { StartSpan }
-import ../src/units { Celsius, Percent }
-import ../src/windows { Window }
+import ../src/units { Celsius }
+import ./helpers { Air, mild_air, plan_at, records_at, sheet_text, span, steady, window }
 
 // Each of its temperatures is a whole number of degrees Celsius.
-const primer = """
-  product: Primer
-  minimum curing temperature: 41 F
-  maximum humidity: 85 %
-  dew point margin: 5.4 F
-  at 50 F: 8 h to 32 h
-  at 68 F: 4 h to 24 h
-  at 104 F: 2 h to 12 h
-  """
+const primer = sheet_text(
+  "at 50 F: 8 h to 32 h\nat 68 F: 4 h to 24 h\nat 104 F: 2 h to 12 h",
+  min_curing: "41 F",
+  margin: "5.4 F",
+)
 
 // Each of its temperatures is between two tenths of a degree Celsius.
-const enamel = """
-  product: Enamel
-  minimum curing temperature: 35 F
-  maximum humidity: 85 %
-  dew point margin: 5 F
-  at 40 F: 12 h to 36 h
-  at 60 F: 6 h to 30 h
-  at 75 F: 3 h to 20 h
-  at 90 F: 2 h to 10 h
-  """
+const enamel = sheet_text(
+  "at 40 F: 12 h to 36 h\nat 60 F: 6 h to 30 h\nat 75 F: 3 h to 20 h\nat 90 F: 2 h to 10 h",
+  min_curing: "35 F",
+  margin: "5 F",
+)
 
-const topcoat = """
-  product: Topcoat
-  minimum curing temperature: 50 F
-  maximum humidity: 80 %
-  dew point margin: 5.4 F
-  at 50 F: 8 h to 5 d, dry in 4 h
-  at 68 F: 4 h to 3 d, dry in 2 h
-  """
+const topcoat = sheet_text(
+  "at 50 F: 8 h to 5 d, dry in 4 h\nat 68 F: 4 h to 3 d, dry in 2 h",
+  min_curing: "50 F",
+  max_humidity: "80 %",
+  margin: "5.4 F",
+)
 
-// A sample for each hour from 0 to 2400.
-fn steady(steel: Celsius = 20, air: Celsius = 20, humidity: Percent = 40) -> List<Sample> {
-  List.filled_by(41, hour => Sample { at: hour * 60, steel, air, humidity })
+// Its dew point is 10 C.
+const fog = Air { degrees: 10, humidity: 100 }
+
+const winter_air = Air { degrees: -10, humidity: 40 }
+
+// Plans at the coat's own minute, in weather that's steady until the given time.
+fn plan_for(text: Str, steel: Celsius = 20, air: Air = mild_air, until: Int = 2400) -> Plan {
+  plan_at(0, steady(0, until, steel, air), sheet.compile(text))
 }
-
-// The last coat went on at 0, which is now.
-fn section_of(samples: [Sample]) -> Section {
-  Section {
-    coated_at: 0,
-    readings: Series { samples: samples[..1], max_spacing: 60 },
-    forecast: Series { samples: samples[1..], max_spacing: 60 },
-  }
-}
-
-fn plan_for(text: Str, samples: [Sample] = steady()) -> Plan {
-  plan(sheet.compile(text), section_of(samples), 0)
-}
-
-fn window(start: Int, end: Int) -> Window { Window { start, end } }
 
 test "a sheet gets the same window however its temperatures are written" {
   margin = each("5.4 F", "3 C")
@@ -68,31 +45,31 @@ test "a sheet gets the same window however its temperatures are written" {
 }
 
 test "steel between two rows, or over the hottest, waits as it does in Celsius" {
-  expect plan_for(primer, steady(15)).windows == [window(480, 1440)]
+  expect plan_for(primer, 15).windows == [window(480, 1440)]
 
-  hot = plan_for(primer, steady(45))
+  hot = plan_for(primer, 45)
   expect hot.windows == [window(120, 360)] and hot.hot_minutes == 360
 }
 
 test "a margin is a difference" {
   text = primer.replace("85 %", "100 %")
-  expect plan_for(text, steady(13, 10, 100)).windows == [window(480, 1440)]
+  expect plan_for(text, 13, fog).windows == [window(480, 1440)]
 
-  wet = plan_for(text, steady(each(12, 12.9), 10, 100))
+  wet = plan_for(text, each(12, 12.9), fog)
   expect wet.windows.is_empty() and wet.verdict == :will_need_sanding
 }
 
 test "a sheet's temperatures needn't be whole tenths of a degree Celsius" {
   expect plan_for(enamel).windows == [window(360, 1200)]
-  expect plan_for(enamel, steady(27)).windows == [window(180, 600)]
+  expect plan_for(enamel, 27).windows == [window(180, 600)]
 
-  frozen = plan_for(enamel, steady(0, 0))
+  frozen = plan_for(enamel, 0, Air { degrees: 0, humidity: 40 })
   expect frozen.earliest is none and frozen.latest == 2160
 }
 
 // Returns the earliest and latest times, and the hot minutes.
 fn enamel_times(steel: Celsius) -> (Int?, Int?, Int) {
-  found = plan_for(enamel, steady(steel))
+  found = plan_for(enamel, steel)
   (found.earliest, found.latest, found.hot_minutes)
 }
 
@@ -114,29 +91,29 @@ test "the steel has to reach a limit that's between two tenths" {
   // 35 F is 1.67 C, and 34 F is 1.11 C.
   (limit, enough) = each<(Str, Celsius)>(("35 F", 1.7), ("34 F", 1.2))
   text = enamel.replace("35 F", limit).replace("40 F", "20 F")
-  expect plan_for(text, steady(enough, -10)).windows == [window(720, 1800)]
-  expect plan_for(text, steady(enough - 0.1, -10)).earliest is none
+  expect plan_for(text, enough, winter_air).windows == [window(720, 1800)]
+  expect plan_for(text, enough - 0.1, winter_air).earliest is none
 }
 
 test "the steel has to keep a margin that's between two tenths" {
-  // 5 F is 2.78 C, and 0.1 F is 0.06 C. The dew point is 10 C.
+  // 5 F is 2.78 C, and 0.1 F is 0.06 C.
   (margin, enough) = each<(Str, Celsius)>(("5 F", 12.8), ("4 F", 12.3), ("0.1 F", 10.1))
   text = enamel.replace("85 %", "100 %").replace("margin: 5 F", "margin: {margin}")
-  expect plan_for(text, steady(enough, 10, 100)).windows == [window(720, 1800)]
-  expect plan_for(text, steady(enough - 0.1, 10, 100)).windows.is_empty()
+  expect plan_for(text, enough, fog).windows == [window(720, 1800)]
+  expect plan_for(text, enough - 0.1, fog).windows.is_empty()
 }
 
 test "a gap ages as a hottest row that's between two tenths, and not as a row just below it" {
   text = "{enamel}\nat 32.2 C: 2 h to 15 h"
-  expect plan_for(text, steady(32.2)).latest == 900
-  expect plan_for(text, steady(each(20, 32.2))[..1]).latest == 600
-  expect plan_for(text, steady(32.3)[..1]).latest == 300
+  expect plan_for(text, 32.2).latest == 900
+  expect plan_for(text, each(20, 32.2), until: 0).latest == 600
+  expect plan_for(text, 32.3, until: 0).latest == 300
 }
 
 test "the new paint's sheet may be in Fahrenheit too" {
-  samples = steady()
-  job = plan_job(sheet.compile(primer), section_of(samples), 0, sheet.compile(topcoat), 180)
-  expect job.starts == [StartSpan { first: 240, last: 1260, dry_at: 1560 }]
+  records = records_at(0, steady(0, 2400, 20, mild_air))
+  job = records.planned_job(sheet.compile(primer), sheet.compile(topcoat), 180)
+  expect job.starts == [span(240, 1260, 1560)]
   expect job.longest_job == 1200
 }
 
