@@ -1,21 +1,10 @@
 import random
+import ../tests/helpers { paint_with, sheet_text }
 import ./rules { Wait }
 import ./sheet_line { TimeUnit }
 import ./units { Celsius, Temperature, fahrenheit, fahrenheit_difference }
 
-const settings = """
-  product: Primer #4
-  minimum curing temperature: 5 C
-  maximum humidity: 85 %
-  dew point margin: 3 C
-  """
-
-// These begin at line 5.
-pub fn with_lines(lines: Str) -> Rules { compile("{settings}\n{lines}") }
-
-pub fn tenths_text(tenths: Int) -> Text {
-  "{if tenths < 0 { "-" } else { "" }}{tenths.abs() / 10}.{tenths.abs() % 10}"
-}
+const settings = sheet_text("", product: "Primer #4")
 
 test "the example sheet compiles, with its temperatures kept in Fahrenheit" {
   rules = compile(primer_sheet)
@@ -40,7 +29,7 @@ test "order, case, spacing, CR LF and a byte order mark make no difference" {
 }
 
 fn fault_on_line_6(text: Str) -> SheetFault? {
-  _ = with_lines("at 10 C: 10 h to 10 d\n{text}") catch bad {
+  _ = paint_with("at 10 C: 10 h to 10 d\n{text}") catch bad {
     expect bad.line == 6
     return bad.fault
   }
@@ -106,7 +95,7 @@ test fault_on_line_6 {
 
 // The 10 C row is line 5, and the 20 C row is line 6.
 fn drying_fault(at_10: Str, at_20: Str) -> (Int, SheetFault)? {
-  _ = with_lines("at 10 C: 8 h to 5 d{at_10}\nat 20 C: 4 h to 3 d{at_20}") catch bad {
+  _ = paint_with("at 10 C: 8 h to 5 d{at_10}\nat 20 C: 4 h to 3 d{at_20}") catch bad {
     return (bad.line, bad.fault)
   }
 
@@ -136,7 +125,7 @@ test "no setting has a default" {
 }
 
 test "a sheet needs a row, and has to be text" {
-  expect with_lines("") fails BadSheet { line: 0, fault: :no_rows }
+  expect paint_with("") fails BadSheet { line: 0, fault: :no_rows }
   expect compile(['\n', 0xff]) fails BadSheet { line: 2, fault: :not_utf8 }
 }
 
@@ -159,7 +148,7 @@ test "whichever way a line is ended, the sheet means the same or is refused at t
 }
 
 test "rows that are less than a tenth of a degree Celsius apart are kept, in order" {
-  rules = with_lines("""
+  rules = paint_with("""
     at 60.1 F: 1 h to 1 d
     at 15.5 C: 4 h to 4 d
     at 15.6 C: 2 h to 2 d
@@ -212,7 +201,7 @@ fn written_rows(hottest: Colder, others: [Colder], drying_unit: TimeUnit?) -> Li
     }
 
     longest = if row.max_wait is some(wait) { wait_text(wait, step.max_unit) } else { "unlimited" }
-    line = "at {tenths_text(tenths)} C: {wait_text(min_wait, step.min_unit)} to {longest}"
+    line = "at {Celsius.units(tenths)} C: {wait_text(min_wait, step.min_unit)} to {longest}"
     ending = if drying_unit is some(unit) { ", dry in {wait_text(dry_in, unit)}" } else { "" }
     rows.insert(0, (row, line + ending))
   }

@@ -1,11 +1,12 @@
+import ../tests/helpers { paint_with, sheet_text }
 import ./rules { Limits }
-import ./sheet { compile, tenths_text, with_lines }
+import ./sheet { compile }
 import ./sheet_faults { BadSheet }
 import ./units { Temperature, fahrenheit }
 
 test "a row's drying time is the one that it gives, or else its minimum wait" {
-  expect with_lines("at 10 C: 8 h to Unlimited ,DRY IN  1.5H").rows[0].drying_time() == 90
-  expect with_lines("at 10 C: 8 h to unlimited").rows[0].drying_time() == 480
+  expect paint_with("at 10 C: 8 h to Unlimited ,DRY IN  1.5H").rows[0].drying_time() == 90
+  expect paint_with("at 10 C: 8 h to unlimited").rows[0].drying_time() == 480
 }
 
 test "any row that's written down is read back" (waits: Row, steel: Temperature) {
@@ -14,11 +15,11 @@ test "any row that's written down is read back" (waits: Row, steel: Temperature)
   ending = if row.dry_in is some(time) { ", dry in {time} min" } else { "" }
   text = "at {steel} C: {row.min_wait} min to {longest}{ending}"
   if row.max_wait is some(wait) and wait <= row.min_wait {
-    expect with_lines(text) fails BadSheet { line: 5, fault: :max_not_after_min }
+    expect paint_with(text) fails BadSheet { line: 5, fault: :max_not_after_min }
   } else if row.dry_in is some(time) and time > row.min_wait {
-    expect with_lines(text) fails BadSheet { line: 5, fault: :dry_after_min }
+    expect paint_with(text) fails BadSheet { line: 5, fault: :dry_after_min }
   } else {
-    expect with_lines(text).rows == [row]
+    expect paint_with(text).rows == [row]
   }
 }
 
@@ -30,9 +31,9 @@ test "a wait in any unit is read as its minutes, or refused if they aren't whole
   (unit, minutes) = each(("min", 1), ("h", 60), ("d", 1440))
   text = "at 20 C: {hundredths / 100}.{(hundredths % 100).zero_pad(2)} {unit} to unlimited"
   if hundredths * minutes % 100 == 0 {
-    expect with_lines(text).rows[0].min_wait * 100 == hundredths * minutes
+    expect paint_with(text).rows[0].min_wait * 100 == hundredths * minutes
   } else {
-    expect with_lines(text) fails BadSheet { line: 5, fault: :bad_wait }
+    expect paint_with(text) fails BadSheet { line: 5, fault: :bad_wait }
   }
 }
 
@@ -43,23 +44,27 @@ test "every wait that can be written exactly is read, however many decimal place
     billionths = wait * billion / minutes
     text = "at 20 C: {billionths / billion}.{(billionths % billion).zero_pad(9)} {unit} to 9 d"
     if billionths * minutes == wait * billion {
-      expect with_lines(text).rows[0].min_wait == wait
+      expect paint_with(text).rows[0].min_wait == wait
     } else {
-      expect with_lines(text) fails BadSheet { line: 5, fault: :bad_wait }
+      expect paint_with(text) fails BadSheet { line: 5, fault: :bad_wait }
     }
   }
 }
 
+fn tenths_text(tenths: Int) -> Text {
+  "{if tenths < 0 { "-" } else { "" }}{tenths.abs() / 10}.{tenths.abs() % 10}"
+}
+
 // Takes tenths, and returns the temperatures in hundredths of a degree Fahrenheit.
 fn limits_of(min_curing: Int, max_humidity: Int, dew_margin: Int) -> (Int, Int, Int) {
-  limits = compile("""
-    minimum curing temperature: {tenths_text(min_curing)} C
-    maximum humidity: {tenths_text(max_humidity)} %
-    dew point margin: {tenths_text(dew_margin)} C
-    product: Primer
-    at 20 C: 8 h to 3 d
-    """).limits
+  text = sheet_text(
+    "at 20 C: 8 h to 3 d",
+    min_curing: "{tenths_text(min_curing)} C",
+    max_humidity: "{tenths_text(max_humidity)} %",
+    margin: "{tenths_text(dew_margin)} C",
+  )
 
+  limits = compile(text).limits
   (limits.min_curing.units, limits.max_humidity.units, limits.dew_margin.units)
 }
 
@@ -68,31 +73,31 @@ test "every value of each limit is read back, and those past its ends are refuse
     if -1000 <= tenths <= 1500 {
       expect limits_of(tenths, 850, 30) == (3200 + 18 * tenths, 850, 540)
     } else {
-      expect limits_of(tenths, 850, 30) fails BadSheet { line: 1, fault: :bad_temperature }
+      expect limits_of(tenths, 850, 30) fails BadSheet { line: 2, fault: :bad_temperature }
     }
 
     if 1 <= tenths <= 1000 {
       expect limits_of(50, tenths, 30) == (4100, tenths, 540)
     } else {
-      expect limits_of(50, tenths, 30) fails BadSheet { line: 2, fault: :bad_humidity }
+      expect limits_of(50, tenths, 30) fails BadSheet { line: 3, fault: :bad_humidity }
     }
 
     if 1 <= tenths <= 1500 {
       expect limits_of(50, 850, tenths) == (4100, 850, 18 * tenths)
     } else {
-      expect limits_of(50, 850, tenths) fails BadSheet { line: 3, fault: :bad_margin }
+      expect limits_of(50, 850, tenths) fails BadSheet { line: 4, fault: :bad_margin }
     }
   }
 }
 
 fn fahrenheit_limits(min_curing: Int, dew_margin: Int) -> Limits {
-  compile("""
-    minimum curing temperature: {tenths_text(min_curing)} F
-    dew point margin: {tenths_text(dew_margin)} F
-    maximum humidity: 85 %
-    product: Primer
-    at 68 F: 8 h to 3 d
-    """).limits
+  text = sheet_text(
+    "at 68 F: 8 h to 3 d",
+    min_curing: "{tenths_text(min_curing)} F",
+    margin: "{tenths_text(dew_margin)} F",
+  )
+
+  compile(text).limits
 }
 
 test "every value in Fahrenheit is read back, and those past the ends are refused" {
@@ -100,16 +105,16 @@ test "every value in Fahrenheit is read back, and those past the ends are refuse
     row = "at {tenths_text(tenths)} F: 8 h to 3 d"
     if -1480 <= tenths <= 3020 {
       expect fahrenheit_limits(tenths, 50).min_curing.units == 10 * tenths
-      expect with_lines(row).rows[0].steel.units == 10 * tenths
+      expect paint_with(row).rows[0].steel.units == 10 * tenths
     } else {
-      expect fahrenheit_limits(tenths, 50) fails BadSheet { line: 1, fault: :bad_temperature }
-      expect with_lines(row) fails BadSheet { line: 5, fault: :bad_temperature }
+      expect fahrenheit_limits(tenths, 50) fails BadSheet { line: 2, fault: :bad_temperature }
+      expect paint_with(row) fails BadSheet { line: 5, fault: :bad_temperature }
     }
 
     if 1 <= tenths <= 2700 {
       expect fahrenheit_limits(350, tenths).dew_margin.units == 10 * tenths
     } else {
-      expect fahrenheit_limits(350, tenths) fails BadSheet { line: 2, fault: :bad_margin }
+      expect fahrenheit_limits(350, tenths) fails BadSheet { line: 4, fault: :bad_margin }
     }
   }
 }

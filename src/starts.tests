@@ -1,18 +1,16 @@
-import ./rules { Conditions, Limits, Row }
-import ./units { Temperature, fahrenheit, fahrenheit_difference }
+import ../tests/helpers { sheet_text, span, window }
+import ./rules { Conditions }
+import ./sheet
+import ./units { Temperature }
 
 // It may go on at 5 C, but only dries from 10 C.
-fn paint(dry_at_20: rules.Wait = 10) -> Rules {
-  limits = Limits {
-    min_curing: fahrenheit(5),
-    max_humidity: 80,
-    dew_margin: fahrenheit_difference(3),
-  }
+fn paint(dry_at_20: Int = 10) -> Rules {
+  rows = """
+    at 10 C: 1 h to unlimited, dry in 40 min
+    at 20 C: 1 h to unlimited, dry in {dry_at_20} min
+    """
 
-  Rules("Topcoat", limits, [
-    Row { steel: fahrenheit(10), min_wait: 60, max_wait: none, dry_in: 40 },
-    Row { steel: fahrenheit(20), min_wait: 60, max_wait: none, dry_in: dry_at_20 },
-  ])
+  sheet.compile(sheet_text(rows, max_humidity: "80 %"))
 }
 
 // Each temperature lasts for 100 minutes of dry weather, from minute 0.
@@ -33,9 +31,7 @@ fn weather_of(steels: [Temperature]) -> List<Stretch> {
     + [Stretch { start: 100 * steels.size, end: end_of_time, exposure: :gap(none) }]
 }
 
-const all_day = [Window { start: 0, end: 1440 }]
-
-fn span(first: Int, last: Int, dry_at: Int) -> StartSpan { StartSpan { first, last, dry_at } }
+const all_day = [window(0, 1440)]
 
 test "the last stroke has to dry before each spell of fit weather ends" {
   found = find(all_day, paint(), weather_of([20, 4.9, 19.9, 19.9]), 30)
@@ -43,7 +39,7 @@ test "the last stroke has to dry before each spell of fit weather ends" {
 }
 
 test "a job has to lie in one window, but may dry outside it" {
-  open = [Window { start: 10, end: 50 }, Window { start: 51, end: 80 }]
+  open = [window(10, 50), window(51, 80)]
   weather = weather_of([20])
   expect find(open, paint(), weather, 29).spans == [span(10, 21, 60), span(51, 51, 90)]
   expect find(open, paint(), weather, 41) == Starts { spans: [], longest_job: 40 }
@@ -52,7 +48,7 @@ test "a job has to lie in one window, but may dry outside it" {
 test "steel that's colder than every row may be painted, but doesn't dry" {
   expect find(all_day, paint(), weather_of([9.9, 9.9]), 1) == Starts { spans: [], longest_job: 0 }
 
-  open = [Window { start: 0, end: 95 }]
+  open = [window(0, 95)]
   expect find(open, paint(), weather_of([20, 9.9, 20]), 95).spans == [span(0, 0, 205)]
   expect find(open, paint(), weather_of([9.9, 20]), 95).spans == [span(0, 0, 110)]
 }

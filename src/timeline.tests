@@ -1,20 +1,15 @@
-import ./section { Series }
-
-fn mild(times: [Int]) -> List<Sample> {
-  times.map(at => Sample { at, steel: 20, air: 20, humidity: 50 })
-}
+import ../tests/helpers { Records, sample }
 
 // Forecast points may be 60 minutes apart.
 fn known_spans(readings: [Int], now: Time, forecast: [Int], reading_spacing: Int = 10) -> Text {
-  past = mild(readings)
-  future = mild(forecast)
-  section = Section {
-    coated_at: 0,
-    readings: Series { samples: past, max_spacing: reading_spacing },
-    forecast: Series { samples: future, max_spacing: 60 },
+  records = Records {
+    now,
+    readings: readings.map(at => sample(at)),
+    forecast: forecast.map(at => sample(at)),
+    reading_spacing,
   }
 
-  all = stretches(section, now)
+  all = stretches(records.section(), now)
   expect all[0].start == -end_of_time and all[all.size - 1].end == end_of_time
   for index in 1..all.size { expect all[index - 1].end == all[index].start }
   all.filter(each => each.exposure is :known(_)).map(each => "{each.start}-{each.end}").join(" ")

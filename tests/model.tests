@@ -2,10 +2,11 @@
 // its own sheets, dew points and arithmetic, and calls nothing of the library's.
 
 import random
-import ../recoat { Job, Plan, Verdict, plan, plan_job }
-import ../src/section { Sample, Section, Series }
+import ../recoat { Job, Plan, Verdict }
+import ../src/section { Sample }
 import ../src/sheet
 import ../src/units { Celsius, Percent }
+import ./helpers { Records, sheet_text }
 
 type Tenths = Decimal(1)
 
@@ -46,13 +47,12 @@ fn Paint.sheet_text(self) -> Text {
     "at {row.steel.text()}: {row.min_wait} min to {longest}{ending}"
   })
 
-  """
-    product: Quick paint
-    minimum curing temperature: {@min_curing.text()}
-    maximum humidity: {@max_humidity} %
-    dew point margin: {@margin.text()}
-    {rows.join("\n")}
-    """
+  sheet_text(
+    rows.join("\n"),
+    min_curing: @min_curing.text(),
+    max_humidity: "{@max_humidity} %",
+    margin: @margin.text(),
+  )
 }
 
 // The shortest minimum wait that the sheet promises for this steel. It's none if it doesn't cure.
@@ -308,24 +308,22 @@ fn Paint.is_fit(self, points: [Point]) -> Bool {
   }))
 }
 
-fn World.with_section<T: Owned, E>(self, use: fn(Section) -> T fails E) -> T fails E {
-  readings = samples_of(@readings)
-  forecast = samples_of(@forecast)
-  use(Section {
+fn World.records(self) -> Records {
+  Records {
+    now: @now,
+    readings: samples_of(@readings),
+    forecast: samples_of(@forecast),
     coated_at: @coated_at,
-    readings: Series { samples: readings, max_spacing: reading_spacing },
-    forecast: Series { samples: forecast, max_spacing: forecast_spacing },
-  })
+    reading_spacing,
+    forecast_spacing,
+  }
 }
 
-fn World.planned(self) -> Plan {
-  @with_section(section => plan(sheet.compile(@paint.sheet_text()), section, @now))
-}
+fn World.planned(self) -> Plan { @records().planned(sheet.compile(@paint.sheet_text())) }
 
 fn World.planned_job(self, new_paint: Paint, length: Int) -> Job {
   rules = sheet.compile(@paint.sheet_text())
-  new_rules = sheet.compile(new_paint.sheet_text())
-  @with_section(section => plan_job(rules, section, @now, new_rules, length))
+  @records().planned_job(rules, sheet.compile(new_paint.sheet_text()), length)
 }
 
 fn samples_of(points: [Point]) -> List<Sample> {
