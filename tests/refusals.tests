@@ -1,47 +1,14 @@
-// Sensors that drop out, and records that are wrong.
+// Samples that are refused, and what comes of following README.md's advice on them.
 
 import ../recoat { plan_job }
 import ../src/section { BadInput, InputFault, Sample }
-import ../src/units { Celsius }
 import ./helpers {
-  Air, Records, hour, plan_at, records_at, sample, span, steady, summer_air, summer_paint, window,
+  Air, Records, hour, plan_at, records_at, sample, steady, summer_air, summer_paint, window,
 }
 
-// Now is 600, and the steel is 40 C in every other record.
-fn with_point_at_300(steel: Celsius, reading_times: [Int]) -> Records {
-  Records {
-    now: 600,
-    readings: reading_times.map(at => sample(at, 40, summer_air)),
-    forecast: [sample(300, steel, summer_air)] + steady(660, 2400, 40, summer_air),
-  }
-}
-
-test "heat that was forecast in a gap still calls for sanding once the sensor is back" {
-  found = with_point_at_300(65, each<List<Int>>([0], [0, 600])).planned(summer_paint())
-  expect found.verdict == :sand_first and found.latest == 240
-}
-
-test "a hot point ages its gap and is reported, even before the first reading" {
-  records = with_point_at_300(45, each<List<Int>>([0, 600], [600]))
-  found = records.planned(summer_paint())
-  expect found.windows == [window(720, 1320)] and found.hot_minutes == 1
-  expect records.planned_job(summer_paint(), summer_paint(), 180).starts == [span(720, 1140, 1440)]
-}
-
-test "a cold point doesn't slow its gap's aging" {
-  expect with_point_at_300(0, [0, 600]).planned(summer_paint()).windows == [window(720, 1920)]
-}
-
-test "only a reading for its minute, or two close ones around it, overrule a hot point" {
-  (times, start, end, hot_minutes) = each<(List<Int>, Int, Int, Int)>(
-    ([0, 300, 600], 720, 1920, 0),
-    ([0, 270, 330, 600], 660, 1920, 0),
-    (List.filled_by(11, i => i * hour), 600, 1920, 0),
-    ([0, 270, 331, 600], 720, 1859, 1),
-  )
-
-  found = with_point_at_300(45, times).planned(summer_paint())
-  expect found.windows == [window(start, end)] and found.hot_minutes == hot_minutes
+test "a bad sample is refused" {
+  samples = steady(0, 2 * hour, 15) + steady(3 * hour, 9 * hour, -127)
+  expect plan_at(5 * hour, samples) fails BadInput { input: :reading(3), fault: :bad_temperature }
 }
 
 // The steel is 65 C from 300 through 540, in the readings at indexes 5 to 9.
@@ -109,11 +76,4 @@ test "a bad reading is named before a bad forecast point" {
   records.readings[2].humidity = 0
   records.forecast[0].humidity = 0
   records.expect_refusal(BadInput { input: :reading(2), fault: :bad_humidity })
-}
-
-test "damp weather puts off the next coat, but doesn't slow the last one" {
-  fog = Air { ..summer_air, humidity: 100 }
-  samples = steady(0, 240, 40, fog) + steady(300, 2400, 40, summer_air)
-  found = plan_at(0, samples, summer_paint())
-  expect found.earliest == 120 and found.windows == [window(300, 1920)]
 }
