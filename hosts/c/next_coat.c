@@ -21,7 +21,9 @@ enum { READING_SPACING = 60, FORECAST_SPACING = 180 };
 
 typedef enum { DOWN, UP } Rounding;
 typedef struct { recoat_Sample *data; size_t size, capacity; } Samples;
+typedef struct { Samples readings, forecast; } Records;
 typedef struct { char text[32]; } TimeText;
+typedef struct { char *text; size_t capacity; } LineBuffer;
 typedef struct { int64_t length; recoat_Rules paint; } JobRequest;
 
 static void *resize(void *block, size_t size) {
@@ -80,7 +82,8 @@ static bool to_tenths(double number, Rounding rounding, int64_t *tenths) {
   return true;
 }
 
-static bool read_line(const char *line, Samples *readings, Samples *forecast) {
+// Adds the line's record, unless it's a comment or blank. Returns false if it's none of those.
+static bool parse_line(const char *line, Records *records) {
   if (line[0] == '#' || line[strspn(line, " \t\r\n")] == '\0') return true;
 
   char kind[16], at[32], extra;
@@ -94,65 +97,105 @@ static bool read_line(const char *line, Samples *readings, Samples *forecast) {
     return false;
   }
 
-  if (strcmp(kind, "reading") == 0) push(readings, sample);
-  else if (strcmp(kind, "forecast") == 0) push(forecast, sample);
+  if (strcmp(kind, "reading") == 0) push(&records->readings, sample);
+  else if (strcmp(kind, "forecast") == 0) push(&records->forecast, sample);
   else return false;
   return true;
 }
 
-static bool read_section(const char *path, Samples *readings, Samples *forecast) {
-  FILE *file = fopen(path, "r");
-  if (file == NULL) return perror(path), false;
+// A zero byte would hide the rest of its line, as would a bare CR in a comment.
+static bool hides_text(const char *line, size_t size) {
+  size_t end = strcspn(line, "\r\n");
+  return end + strspn(line + end, "\r\n") != size;
+}
 
-  char *line = NULL;
-  size_t capacity = 0;
+// Adds a line of a file to the records. Returns what's wrong with it, or NULL if nothing is.
+static const char *add_line(const char *line, size_t size, Records *records) {
+  // What's left of a line that was cut may still look like a record, as when 95 becomes 9.
+  if (line[size - 1] != '\n') return "the last line has no line end, so the file may be cut short";
+  if (hides_text(line, size) || !parse_line(line, records)) return "expected KIND,TIME,STEEL,AIR,HUMIDITY";
+  return NULL;
+}
+
+// Reads up to the end of the file. If anything stops it sooner, it says what and returns false.
+static bool read_lines(FILE *file, const char *path, LineBuffer *line, Records *records) {
   ssize_t size;
-  bool is_ok = true;
-  for (long number = 1; is_ok && (size = getline(&line, &capacity, file)) >= 0; number++) {
-    // What's left of a line that was cut may still look like a record, as when 95 becomes 9.
-    if (line[size - 1] != '\n') {
-      fprintf(stderr, "%s:%ld: the last line has no line end, so the file may be cut short\n", path, number);
-      is_ok = false;
-      break;
+  for (long number = 1; (size = getline(&line->text, &line->capacity, file)) >= 0; number++) {
+    const char *fault = add_line(line->text, (size_t)size, records);
+    if (fault != NULL) {
+      fprintf(stderr, "%s:%ld: %s\n", path, number, fault);
+      if (ferror(file)) perror(path);  // A read that failed may be what cut the line short.
+      return false;
     }
-
-    // A zero byte would hide the rest of its line, as would a bare CR in a comment.
-    size_t end = strcspn(line, "\r\n");
-    is_ok = end + strspn(line + end, "\r\n") == (size_t)size && read_line(line, readings, forecast);
-    if (!is_ok) fprintf(stderr, "%s:%ld: expected KIND,TIME,STEEL,AIR,HUMIDITY\n", path, number);
   }
 
-  // getline also stops at a line that doesn't fit in memory, and ferror may not show that.
-  if (ferror(file) || (is_ok && !feof(file))) perror(path), is_ok = false;
-  free(line);
+  // getline also stops when a read fails, or a line doesn't fit in memory. ferror may miss the latter.
+  if (!feof(file)) {
+    perror(path);
+    return false;
+  }
+  return true;
+}
+
+static bool read_section(const char *path, Records *records) {
+  FILE *file = fopen(path, "r");
+  if (file == NULL) {
+    perror(path);
+    return false;
+  }
+
+  LineBuffer line = {0};
+  bool is_read = read_lines(file, path, &line, records);
+  free(line.text);
   fclose(file);
-  return is_ok;
+  return is_read;
+}
+
+// Returns a whole file, for the caller to free. If it can't be read, it says why and returns NULL.
+static uint8_t *read_file(const char *path, size_t *size) {
+  FILE *file = fopen(path, "rb");
+  if (file == NULL) {
+    perror(path);
+    return NULL;
+  }
+
+  uint8_t *bytes = NULL;
+  *size = 0;
+  do {
+    bytes = resize(bytes, *size + BUFSIZ);
+    *size += fread(bytes + *size, 1, BUFSIZ, file);
+  } while (!feof(file) && !ferror(file));
+
+  if (ferror(file)) {
+    perror(path);
+    free(bytes);
+    bytes = NULL;
+  }
+  fclose(file);
+  return bytes;
+}
+
+static void print_bad_sheet(const char *path, const recoat_BadSheet *bad) {
+  recoat_Str message = recoat_BadSheet_message(bad);
+  fprintf(stderr, "%s:", path);
+  if (bad->line > 0) fprintf(stderr, "%" PRId64 ":", bad->line);
+  fprintf(stderr, " %.*s\n", (int)message.size, message.data);
 }
 
 static bool compile_sheet(const char *path, recoat_Rules *rules) {
-  FILE *file = fopen(path, "rb");
-  if (file == NULL) return perror(path), false;
-
-  uint8_t *text = NULL;
-  size_t size = 0;
-  while (!feof(file) && !ferror(file)) {
-    text = resize(text, size + BUFSIZ);
-    size += fread(text + size, 1, BUFSIZ, file);
-  }
-  bool is_read = !ferror(file);
-  if (!is_read) perror(path);
-  fclose(file);
-  if (!is_read) return free(text), false;
+  size_t size;
+  uint8_t *text = read_file(path, &size);
+  if (text == NULL) return false;
 
   recoat_RulesOrBadSheet compiled = recoat_compile((recoat_Bytes){text, size});
   free(text);
-  if (compiled.kind == recoat_RulesOrBadSheet_ok) return *rules = compiled.ok, true;
+  if (compiled.kind != recoat_RulesOrBadSheet_ok) {
+    print_bad_sheet(path, &compiled.failed);
+    return false;
+  }
 
-  recoat_Str message = recoat_BadSheet_message(&compiled.failed);
-  fprintf(stderr, "%s:", path);
-  if (compiled.failed.line > 0) fprintf(stderr, "%" PRId64 ":", compiled.failed.line);
-  fprintf(stderr, " %.*s\n", (int)message.size, message.data);
-  return false;
+  *rules = compiled.ok;
+  return true;
 }
 
 static void print_plan(const char *path, const recoat_Plan *plan) {
@@ -209,7 +252,10 @@ static void print_refusal(const char *path, const recoat_Section *section, const
 
 static bool report_plan(const recoat_Rules *rules, const char *path, const recoat_Section *section, int64_t now) {
   recoat_PlanOrBadInput planned = recoat_plan(rules, section, now);
-  if (planned.kind != recoat_PlanOrBadInput_ok) return print_refusal(path, section, &planned.failed), false;
+  if (planned.kind != recoat_PlanOrBadInput_ok) {
+    print_refusal(path, section, &planned.failed);
+    return false;
+  }
 
   print_plan(path, &planned.ok);
   recoat_drop_Plan(&planned.ok);
@@ -219,7 +265,10 @@ static bool report_plan(const recoat_Rules *rules, const char *path, const recoa
 static bool report_job(const recoat_Rules *rules, const JobRequest *job, const char *path,
                        const recoat_Section *section, int64_t now) {
   recoat_JobOrBadInput planned = recoat_plan_job(rules, section, now, &job->paint, job->length);
-  if (planned.kind != recoat_JobOrBadInput_ok) return print_refusal(path, section, &planned.failed), false;
+  if (planned.kind != recoat_JobOrBadInput_ok) {
+    print_refusal(path, section, &planned.failed);
+    return false;
+  }
 
   print_plan(path, &planned.ok.plan);
   print_job(&planned.ok, job->length);
@@ -230,9 +279,10 @@ static bool report_job(const recoat_Rules *rules, const JobRequest *job, const c
 // The job is NULL if none was asked for.
 static bool report_section(const recoat_Rules *rules, const JobRequest *job, const char *path,
                            int64_t coated_at, int64_t now) {
-  Samples readings = {0}, forecast = {0};
-  bool is_ok = read_section(path, &readings, &forecast);
+  Records records = {0};
+  bool is_ok = read_section(path, &records);
   if (is_ok) {
+    Samples readings = records.readings, forecast = records.forecast;
     recoat_Section section = {
         .coated_at = coated_at,
         .readings = {.samples = {readings.data, readings.size}, .max_spacing = READING_SPACING},
@@ -240,8 +290,8 @@ static bool report_section(const recoat_Rules *rules, const JobRequest *job, con
     };
     is_ok = job ? report_job(rules, job, path, &section, now) : report_plan(rules, path, &section, now);
   }
-  free(readings.data);
-  free(forecast.data);
+  free(records.readings.data);
+  free(records.forecast.data);
   return is_ok;
 }
 
