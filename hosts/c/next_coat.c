@@ -26,6 +26,15 @@ typedef struct { char text[32]; } TimeText;
 typedef struct { char *text; size_t capacity; } LineBuffer;
 typedef struct { int64_t length; recoat_Rules paint; } JobRequest;
 
+typedef struct {
+  bool has_job;
+  int64_t job_length;
+  const char *new_sheet;
+  const char *sheet;
+  int64_t coated_at, now;
+  char **sections;  // Ends with NULL.
+} Arguments;
+
 static void *resize(void *block, size_t size) {
   block = realloc(block, size);
   if (block == NULL) {
@@ -295,39 +304,74 @@ static bool report_section(const recoat_Rules *rules, const JobRequest *job, con
   return is_ok;
 }
 
+static void print_product(const char *label, const recoat_Rules *rules) {
+  recoat_Str name = recoat_Rules_product_name(rules);
+  printf("%s%.*s\n", label, (int)name.size, name.data);
+}
+
+// Returns whether the whole report was made and written. The job is NULL if none was asked for.
+static bool report(const Arguments *arguments, const recoat_Rules *rules, const JobRequest *job) {
+  print_product("", rules);
+  if (job != NULL) print_product("Next coat: ", &job->paint);
+
+  // One section's bad sensor shouldn't keep the crews off the others.
+  bool is_ok = true;
+  for (char **path = arguments->sections; *path != NULL; path++) {
+    if (!report_section(rules, job, *path, arguments->coated_at, arguments->now)) is_ok = false;
+  }
+
+  if (fflush(stdout) != 0 || ferror(stdout)) {
+    fputs("next_coat: couldn't write the report\n", stderr);
+    return false;
+  }
+  return is_ok;
+}
+
+static bool report_with_job(const Arguments *arguments, const recoat_Rules *rules) {
+  JobRequest job = {.length = arguments->job_length};
+  if (!compile_sheet(arguments->new_sheet, &job.paint)) return false;
+
+  bool is_ok = report(arguments, rules, &job);
+  recoat_drop_Rules(&job.paint);
+  return is_ok;
+}
+
+// Takes the next word of a list that ends with NULL. It's empty if there are none left.
+static const char *take_word(char ***words) {
+  const char *word = **words;
+  if (word == NULL) return "";
+
+  *words += 1;
+  return word;
+}
+
+static bool parse_arguments(char **words, Arguments *arguments) {
+  arguments->has_job = *words != NULL && strcmp(*words, "--job") == 0;
+  if (arguments->has_job) {
+    take_word(&words);
+    if (!parse_length(take_word(&words), &arguments->job_length)) return false;
+    arguments->new_sheet = take_word(&words);
+  }
+
+  arguments->sheet = take_word(&words);
+  if (!parse_time(take_word(&words), &arguments->coated_at)) return false;
+  if (!parse_time(take_word(&words), &arguments->now)) return false;
+  arguments->sections = words;
+  return *arguments->sections != NULL;
+}
+
 int main(int argc, char **argv) {
-  bool has_job = argc > 1 && strcmp(argv[1], "--job") == 0;
-  int first = has_job ? 4 : 1;  // Where SHEET is.
-  JobRequest job = {0};
-  int64_t coated_at, now;
-  if (argc < first + 4 || (has_job && !parse_length(argv[2], &job.length))
-      || !parse_time(argv[first + 1], &coated_at) || !parse_time(argv[first + 2], &now)) {
+  Arguments arguments = {0};
+  if (argc == 0 || !parse_arguments(argv + 1, &arguments)) {
     fputs("usage: next_coat [--job MINUTES NEW_SHEET] SHEET COATED_AT NOW SECTION.csv...\n"
           "Times look like 2027-09-14T15:00.\n", stderr);
     return 2;
   }
 
   recoat_Rules rules;
-  if (!compile_sheet(argv[first], &rules)) return 1;
-  if (has_job && !compile_sheet(argv[3], &job.paint)) return recoat_drop_Rules(&rules), 1;
-  recoat_Str product = recoat_Rules_product_name(&rules);
-  printf("%.*s\n", (int)product.size, product.data);
-  if (has_job) {
-    product = recoat_Rules_product_name(&job.paint);
-    printf("Next coat: %.*s\n", (int)product.size, product.data);
-  }
+  if (!compile_sheet(arguments.sheet, &rules)) return 1;
 
-  // One section's bad sensor shouldn't keep the crews off the others.
-  int status = 0;
-  for (int i = first + 3; i < argc; i++) {
-    if (!report_section(&rules, has_job ? &job : NULL, argv[i], coated_at, now)) status = 1;
-  }
+  bool is_ok = arguments.has_job ? report_with_job(&arguments, &rules) : report(&arguments, &rules, NULL);
   recoat_drop_Rules(&rules);
-  if (has_job) recoat_drop_Rules(&job.paint);
-
-  if (fflush(stdout) != 0 || ferror(stdout)) {
-    fputs("next_coat: couldn't write the report\n", stderr);
-    return 1;
-  }
-  return status;
+  return is_ok ? 0 : 1;
 }

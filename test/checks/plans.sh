@@ -71,3 +71,10 @@ check_a_report_that_is_lost_is_a_failure() {
   expect_equal "$code" 1
   echo "next_coat: couldn't write the report" | diff -u - stderr
 }
+
+check_a_plan_needs_all_its_arguments() {
+  expect_usage
+  expect_usage examples/primer.sheet
+  expect_usage examples/primer.sheet $coat
+  expect_usage examples/primer.sheet $coat $now
+}
