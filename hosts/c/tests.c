@@ -7,7 +7,7 @@
 
 #define EXPECT(condition) expect(condition, #condition, __LINE__)
 
-enum { HOUR = 60, DAY = 24 * HOUR };
+enum { HOUR = 60, DAY = 24 * HOUR, YEAR = 365 * DAY };
 
 static void expect(bool is_true, const char *what, int line) {
   if (is_true) return;
@@ -20,19 +20,29 @@ static bool equals(recoat_Str text, const char *expected) {
 }
 
 // The text is freed at once, to show that the rules don't point into it.
-static recoat_RulesOrBadSheet compile_with_row(const char *row) {
+static recoat_RulesOrBadSheet compile_sheet(int max_humidity, const char *rows) {
   char *text = malloc(300);
   EXPECT(text != NULL);
   int size = snprintf(text, 300,
-                      "product: Primer\nminimum curing temperature: 5 C\nmaximum humidity: 85 %%\n"
-                      "dew point margin: 3 C\n%s\n", row);
+                      "product: Primer\nminimum curing temperature: 5 C\nmaximum humidity: %d %%\n"
+                      "dew point margin: 3 C\n%s\n", max_humidity, rows);
   recoat_RulesOrBadSheet compiled = recoat_compile((recoat_Bytes){(uint8_t *)text, (size_t)size});
   free(text);
   return compiled;
 }
 
-static recoat_Sample mild(int64_t at) {
+static recoat_RulesOrBadSheet compile_with_row(const char *row) { return compile_sheet(85, row); }
+
+static recoat_Sample sample_at(int64_t at) {
   return (recoat_Sample){.at = at, .steel = 200, .air = 200, .humidity = 500};
+}
+
+static recoat_Series series(const recoat_Sample *samples, size_t size, int64_t max_spacing) {
+  return (recoat_Series){.samples = {samples, size}, .max_spacing = max_spacing};
+}
+
+static recoat_Section section_of(recoat_Series readings, recoat_Series forecast) {
+  return (recoat_Section){.coated_at = 0, .readings = readings, .forecast = forecast};
 }
 
 static void test_bad_sheets(void) {
@@ -52,15 +62,11 @@ static void test_bad_sheets(void) {
 
 // The dew point is 9.3 C, so steel at 12.3 C is fit for painting and steel at 12.2 C isn't.
 static void *test_windows(void *rules) {
-  recoat_Sample reading = mild(0), forecast[30];
-  for (int i = 0; i < 30; i++) forecast[i] = mild((i + 1) * HOUR);
+  recoat_Sample reading = sample_at(0), forecast[30];
+  for (int i = 0; i < 30; i++) forecast[i] = sample_at((i + 1) * HOUR);
   forecast[11].steel = 123;
   forecast[15].steel = 122;
-  recoat_Section section = {
-      .coated_at = 0,
-      .readings = {.samples = {&reading, 1}, .max_spacing = 10},
-      .forecast = {.samples = {forecast, 30}, .max_spacing = HOUR},
-  };
+  recoat_Section section = section_of(series(&reading, 1, 10), series(forecast, 30, HOUR));
 
   for (int round = 0; round < 1000; round++) {
     recoat_PlanOrBadInput planned = recoat_plan(rules, &section, 0);
@@ -90,14 +96,14 @@ static void test_threads_sharing_rules(recoat_Rules *rules) {
 }
 
 static void test_no_records_and_bad_ones(const recoat_Rules *rules) {
-  recoat_Section section = {.readings.max_spacing = 10, .forecast.max_spacing = HOUR};
+  recoat_Section section = section_of(series(NULL, 0, 10), series(NULL, 0, HOUR));
   recoat_PlanOrBadInput planned = recoat_plan(rules, &section, DAY);
   EXPECT(planned.kind == recoat_PlanOrBadInput_ok);
   EXPECT(planned.ok.verdict == recoat_Verdict_sand_first && planned.ok.gap_minutes == DAY);
   recoat_drop_Plan(&planned.ok);
 
   // A wild value is a failure that the caller can handle, and doesn't end its process.
-  recoat_Sample readings[] = {mild(0), {.at = 1, .steel = INT64_MIN, .air = 0, .humidity = 500}};
+  recoat_Sample readings[] = {sample_at(0), {.at = 1, .steel = INT64_MIN, .air = 0, .humidity = 500}};
   section.readings.samples = (recoat_SampleSlice){readings, 2};
   planned = recoat_plan(rules, &section, DAY);
   EXPECT(planned.kind == recoat_PlanOrBadInput_failed);
@@ -111,21 +117,16 @@ static void test_no_records_and_bad_ones(const recoat_Rules *rules) {
 
 // A year of readings and a year of forecast, for every minute, with fog at each midnight.
 static void test_two_years_by_the_minute(void) {
-  enum { YEAR = 365 * DAY };
   recoat_Sample *samples = malloc((2 * YEAR + 1) * sizeof *samples);
   EXPECT(samples != NULL);
   for (int at = 0; at <= 2 * YEAR; at++) {
-    samples[at] = mild(at);
+    samples[at] = sample_at(at);
     if (at % DAY == 0) samples[at].humidity = 1000;
   }
 
   recoat_RulesOrBadSheet compiled = compile_with_row("at 10 C: 360 d to unlimited");
   EXPECT(compiled.kind == recoat_RulesOrBadSheet_ok);
-  recoat_Section section = {
-      .coated_at = 0,
-      .readings = {.samples = {samples, YEAR + 1}, .max_spacing = 1},
-      .forecast = {.samples = {samples + YEAR + 1, YEAR}, .max_spacing = 1},
-  };
+  recoat_Section section = section_of(series(samples, YEAR + 1, 1), series(samples + YEAR + 1, YEAR, 1));
   recoat_PlanOrBadInput planned = recoat_plan(&compiled.ok, &section, YEAR);
   EXPECT(planned.kind == recoat_PlanOrBadInput_ok && planned.ok.windows.size == 365);
   EXPECT(planned.ok.earliest.is_some && planned.ok.earliest.value == 360 * DAY);
@@ -142,7 +143,7 @@ static void test_two_years_by_the_minute(void) {
 // damp that only the last coat minds leaves a window in every third minute. Following each job's
 // drying through the forecast would take minutes.
 static void test_long_jobs_and_slow_drying(void) {
-  enum { YEAR = 365 * DAY, DRYING = 100 * DAY };
+  enum { DRYING = 100 * DAY };
   recoat_Sample *samples = malloc((2 * YEAR + 1) * sizeof *samples);
   EXPECT(samples != NULL);
   for (int at = 0; at <= 2 * YEAR; at++) {
@@ -150,16 +151,10 @@ static void test_long_jobs_and_slow_drying(void) {
     if (at > YEAR && at % 3 == 2) samples[at].humidity = 900;
   }
 
-  const char *sheet = "product: Slow\nminimum curing temperature: 5 C\nmaximum humidity: 95 %\n"
-                      "dew point margin: 3 C\nat 10 C: 200 d to unlimited, dry in 100 d\n";
-  recoat_RulesOrBadSheet slow = recoat_compile((recoat_Bytes){(const uint8_t *)sheet, strlen(sheet)});
+  recoat_RulesOrBadSheet slow = compile_sheet(95, "at 10 C: 200 d to unlimited, dry in 100 d");
   recoat_RulesOrBadSheet quick = compile_with_row("at 10 C: 1 min to unlimited");
   EXPECT(slow.kind == recoat_RulesOrBadSheet_ok && quick.kind == recoat_RulesOrBadSheet_ok);
-  recoat_Section section = {
-      .coated_at = 0,
-      .readings = {.samples = {samples, 1}, .max_spacing = 1},
-      .forecast = {.samples = {samples + 1, 2 * YEAR}, .max_spacing = 1},
-  };
+  recoat_Section section = section_of(series(samples, 1, 1), series(samples + 1, 2 * YEAR, 1));
 
   recoat_JobOrBadInput job = recoat_plan_job(&quick.ok, &section, 0, &slow.ok, YEAR);
   EXPECT(job.kind == recoat_JobOrBadInput_ok && job.ok.longest_job == YEAR && job.ok.starts.size == 1);
@@ -183,22 +178,17 @@ static void test_long_jobs_and_slow_drying(void) {
 // Two years of readings for every other minute, with a hot forecast point in each gap. Looking
 // through the whole forecast for each gap would take minutes.
 static void test_an_old_point_in_every_gap(void) {
-  enum { YEAR = 365 * DAY };
   recoat_Sample *samples = malloc(2 * YEAR * sizeof *samples);
   EXPECT(samples != NULL);
   for (int i = 0; i < YEAR; i++) {
-    samples[i] = mild(2 * i);
-    samples[YEAR + i] = mild(2 * i + 1);
+    samples[i] = sample_at(2 * i);
+    samples[YEAR + i] = sample_at(2 * i + 1);
     samples[YEAR + i].steel = 300;
   }
 
   recoat_RulesOrBadSheet compiled = compile_with_row("at 20 C: 8 h to 1440 d");
   EXPECT(compiled.kind == recoat_RulesOrBadSheet_ok);
-  recoat_Section section = {
-      .coated_at = 0,
-      .readings = {.samples = {samples, YEAR}, .max_spacing = 1},
-      .forecast = {.samples = {samples + YEAR, YEAR}, .max_spacing = 1},
-  };
+  recoat_Section section = section_of(series(samples, YEAR, 1), series(samples + YEAR, YEAR, 1));
   recoat_PlanOrBadInput planned = recoat_plan(&compiled.ok, &section, 2 * YEAR);
   EXPECT(planned.kind == recoat_PlanOrBadInput_ok && planned.ok.verdict == recoat_Verdict_sand_first);
   EXPECT(planned.ok.latest.value == 720 * DAY && planned.ok.hot_minutes == 360 * DAY);
