@@ -101,12 +101,7 @@ fn across_the_present(
   claim is_weather_between(result, reading, next, section, now)
 
   inside = during(come_due, reading.at, next.at)
-  spec since_reading =
-    section.forecast.samples.filter(point => reading.at < point.at <= now < next.at)
-
-  // No reading can overrule a point that's later than the last one.
-  prove every point in inside { since_reading.has(point) }
-  prove every point in since_reading { inside.has(point) }
+  proof none_since_is_overruled(inside, reading, next, section, now)
 
   // The past and the future each have to meet their own spacing. But the two don't add up, or a
   // hole in the forecast would close as now moved into it.

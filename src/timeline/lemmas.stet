@@ -1,10 +1,34 @@
-// Facts about a section's stretches, which other modules' proofs use. None of this runs.
+// Facts about a section's stretches, for the proofs here and in other modules. None of this runs.
 
 part of timeline
 
 pub proof fn evidence_is_in_order(section: Section, now: Int) {
   require section.makes_sense(now)
   claim are_sound(evidence(section, now))
+}
+
+// No reading can overrule a point that's later than the last one. So what has come due since then
+// is all that was forecast for that time.
+proof fn none_since_is_overruled(
+  inside: [Sample],
+  reading: Sample,
+  next: Sample,
+  section: Section,
+  now: Int,
+) {
+  spec since_reading =
+    section.forecast.samples.filter(point => reading.at < point.at <= now < next.at)
+
+  require section.makes_sense(now) and section.readings.samples.last() == reading and now < next.at
+  require every point: Sample {
+    inside.has(point)
+      == (section.forecast.samples.has(point)
+        and reading.at <= point.at <= now
+        and not section.is_measured(point.at))
+  }
+
+  claim every point in inside { since_reading.has(point) }
+  claim every point in since_reading { inside.has(point) }
 }
 
 // A minute is as hot as the hottest record that speaks for it, in a gap as between close records.
