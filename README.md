@@ -162,8 +162,8 @@ index. What to do before you call again depends on the fault.
     at 40 C: 3.5 h to 36 h
 
 All four settings and at least one row are required, in any order, and none may be given twice.
-Temperatures are the steel's. A coat may go on when the steel is at least at the minimum curing
-temperature and at least the margin above the dew point, and the air is at most at the maximum
+Temperatures are the steel's. For a coat to go on, the steel has to reach the minimum curing
+temperature and be at least the margin above the dew point, and the air may not be over the maximum
 humidity. Where the dew point is below 0 C, the margin is kept from the frost point, which is
 higher.
 
